@@ -1,0 +1,17 @@
+# Notes
+
+## Open questions about the spec
+- **Is a sheet rejected if a straight tear divides it equally, but breaks the rule about the stars?**
+  It's taken to be, since a reader could think that they had solved it.
+- **What is a single straight tear when there are three or four pieces?** It's taken to be one line
+  of perforations, torn from one side of the sheet to the other. It may cross gaps in a ragged
+  sheet, and so leave more than two pieces.
+
+## Rules that must always hold
+1. The pieces in the key use every stamp of the sheet, and none twice.
+2. Every piece holds together along its perforations, and not just at a corner.
+3. All the pieces are the same shape, once they're turned or flipped.
+4. There's exactly one way to tear the sheet that meets the printed conditions, and the key shows it.
+5. Stars appear only if the sheet needs them, and then each piece has exactly one.
+6. No sheet can be solved with a single straight tear.
+7. The puzzle doesn't give its answer away.
