@@ -1,0 +1,112 @@
+// Squares on a grid, and the shapes that they make. A shape is a list of cells, in any order.
+
+// As on a page, y grows downward.
+pub data Cell { x: Int, y: Int }
+
+// The eight ways to put a shape down. A flip swaps left and right, and comes before the turn.
+pub table Pose  | description: Str {
+  upright       | "as it is"
+  right         | "turned right"
+  half          | "turned halfway"
+  left          | "turned left"
+  flipped       | "flipped"
+  flipped_right | "flipped, turned right"
+  flipped_half  | "flipped, turned halfway"
+  flipped_left  | "flipped, turned left"
+}
+
+// Turns or flips a cell around (0, 0).
+pub fn Pose.apply(self, cell: Cell) -> Cell {
+  Cell { x, y } = cell
+  match self {
+    :upright => Cell { x, y }
+    :right => Cell { x: -y, y: x }
+    :half => Cell { x: -x, y: -y }
+    :left => Cell { x: y, y: -x }
+    :flipped => Cell { x: -x, y }
+    :flipped_right => Cell { x: -y, y: -x }
+    :flipped_half => Cell { x, y: -y }
+    :flipped_left => Cell { x: y, y: x }
+  }
+}
+
+// A pose, followed by a slide.
+pub data Motion { pose: Pose, dx: Int, dy: Int }
+
+// Returns the motion with this pose that takes one cell to the other.
+pub fn Motion.between(from: Cell, to: Cell, pose: Pose) -> Motion {
+  posed = pose.apply(from)
+  Motion { pose, dx: to.x - posed.x, dy: to.y - posed.y }
+}
+
+pub fn Motion.apply(self, cell: Cell) -> Cell {
+  posed = @pose.apply(cell)
+  Cell { x: posed.x + @dx, y: posed.y + @dy }
+}
+
+pub fn Motion.move(self, shape: [Cell]) -> List<Cell> { shape.map(cell => @apply(cell)) }
+
+// Returns the four cells that share a side with this one.
+pub fn Cell.neighbors(self) -> [Cell; 4] {
+  [
+    Cell { x: @x, y: @y - 1 },
+    Cell { x: @x + 1, y: @y },
+    Cell { x: @x, y: @y + 1 },
+    Cell { x: @x - 1, y: @y },
+  ]
+}
+
+// The smallest rectangle around a shape.
+pub data Bounds { left: Int, top: Int, width: Int, height: Int }
+
+pub fn bounds(shape: [Cell]) -> Bounds {
+  require not shape.is_empty()
+
+  var low = shape[0], high = shape[0]
+  for cell in shape {
+    low = Cell { x: min(low.x, cell.x), y: min(low.y, cell.y) }
+    high = Cell { x: max(high.x, cell.x), y: max(high.y, cell.y) }
+  }
+
+  Bounds { left: low.x, top: low.y, width: high.x - low.x + 1, height: high.y - low.y + 1 }
+}
+
+pub fn in_reading_order(shape: [Cell]) -> List<Cell> { shape.sorted_by(cell => (cell.y, cell.x)) }
+
+// Returns the motion with this pose that leaves a shape against both axes.
+pub fn to_corner(shape: [Cell], pose: Pose) -> Motion {
+  box = bounds(shape.map(cell => pose.apply(cell)))
+  Motion { pose, dx: -box.left, dy: -box.top }
+}
+
+// Returns a motion that lays one shape exactly on the other, if they're the same shape. It prefers
+// the poses that come first, so it flips only if it has to.
+pub fn find_motion(from: [Cell], to: [Cell]) -> Motion? {
+  require not from.is_empty()
+
+  for pose in Pose.all {
+    for target in to {
+      motion = Motion.between(from[0], target, pose)
+      moved = motion.move(from)
+      if moved.all(cell => to.has(cell)) and to.all(cell => moved.has(cell)) { return motion }
+    }
+  }
+
+  none
+}
+
+// Whether each cell can be reached from each other, by steps across a shared side.
+pub fn is_connected(shape: [Cell]) -> Bool {
+  require not shape.is_empty()
+
+  var reached: List<Cell> = [shape[0]], next = 0
+  while next < reached.size {
+    for neighbor in reached[next].neighbors() {
+      if shape.has(neighbor) and not reached.has(neighbor) { reached.push(neighbor) }
+    }
+
+    next += 1
+  }
+
+  shape.all(cell => reached.has(cell))
+}

@@ -1,0 +1,38 @@
+import ./sketch { cells_of }
+
+test "each pose does what its description says" {
+  shape = cells_of("#./#./##")
+  for (pose, expected) in [
+    (Pose.upright, "#./#./##"),
+    (Pose.right, "###/#.."),
+    (Pose.half, "##/.#/.#"),
+    (Pose.left, "..#/###"),
+    (Pose.flipped, ".#/.#/##"),
+    (Pose.flipped_right, "#../###"),
+    (Pose.flipped_half, "##/#./#."),
+    (Pose.flipped_left, "###/..#"),
+  ] {
+    expect in_reading_order(to_corner(shape, pose).move(shape)) == cells_of(expected)
+  }
+}
+
+test "the motion between two copies is found" (pose: Pose, dx: i8, dy: i8) {
+  shape = cells_of(".##/##./.#.")
+  motion = Motion { pose, dx, dy }
+  expect find_motion(shape, motion.move(shape).reversed()) == motion
+}
+
+test "no motion joins different shapes" {
+  expect find_motion(cells_of("###/#.."), cells_of("###/.#.")) is none
+  expect find_motion(cells_of("###"), cells_of("####")) is none
+  expect find_motion(cells_of("####"), cells_of("###")) is none
+}
+
+test "a shape holds together by sides, and not by corners" {
+  expect is_connected(cells_of("#"))
+  expect is_connected(cells_of("#.#/#.#/###"))
+  expect not is_connected(cells_of("#./.#"))
+  expect not is_connected(cells_of("##.##"))
+}
+
+expect bounds(cells_of("..../..#./.###")) == Bounds { left: 1, top: 1, width: 3, height: 2 }
