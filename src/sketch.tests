@@ -12,3 +12,11 @@ pub fn cells_of(sketch: Str) -> List<Cell> {
 
   cells
 }
+
+// Returns the pieces that are drawn with the letters A to D.
+pub fn pieces_of(sketch: Str) -> List<List<Cell>> {
+  rows = sketch.split('/').list()
+  "ABCD".bytes
+    .map(letter => cells_of(sketch).filter(cell => rows[cell.y][cell.x] == letter))
+    .filter(piece => not piece.is_empty())
+}

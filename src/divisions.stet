@@ -1,0 +1,132 @@
+// Finds every way to divide a sheet into connected pieces of the same shape.
+//
+// One piece has to hold the sheet's first stamp. The search grows that piece a stamp at a time, in
+// every possible way, and follows each copy of it that still fits on the rest of the sheet. When
+// the piece is complete, it looks for copies that cover the rest exactly.
+import ./grid { Cell, Motion, Pose }
+
+pub type Piece = List<Cell>
+pub type Division = List<Piece>
+
+// A set of stamps, with a bit for each position in the sheet's list.
+type Stamps = u64
+
+const max_stamps = 64
+
+// A copy of the growing piece. `motion` is its position in the search's `landings`.
+data Image { motion: Size, stamps: Stamps }
+
+type Search {
+  piece_count: Int,
+  piece_size: Int,
+  whole_sheet: Stamps,
+  neighbors: List<Stamps>,  // for each stamp
+  // for each motion, where each stamp lands, or 0 if it's off the sheet
+  landings: List<List<Stamps>>,
+}
+
+// Returns each division once. Its pieces, and their stamps, keep the order of the sheet.
+pub fn find_all(sheet: [Cell], piece_count: Int) -> List<Division> {
+  require 1 <= sheet.size <= max_stamps, piece_count >= 2
+
+  if sheet.size % piece_count != 0 { return [] }
+
+  search = Search.new(sheet, piece_count)
+  images = List.filled_by(search.landings.size, motion => Image { motion, stamps: 0 })
+  var found = List<List<Stamps>>()
+  search.grow(0, 0, 0, 0, images, edit found)
+  found.map(pieces => pieces.map(stamps => cells_in(sheet, stamps)))
+}
+
+fn only(stamp: Int) -> Stamps { u64(1) << stamp }
+
+fn cells_in(sheet: [Cell], stamps: Stamps) -> Piece {
+  var cells = List<Cell>()
+  for stamp, cell in sheet {
+    if (stamps & only(stamp)) != 0 { cells.push(cell) }
+  }
+
+  cells
+}
+
+fn Search.new(sheet: [Cell], piece_count: Int) -> Search {
+  var at = Map<Cell, Stamps>()
+  for stamp, cell in sheet { at[cell] = only(stamp) }
+
+  var landings = List<List<Stamps>>()
+  for target in sheet[1..] {
+    for pose in Pose.all {
+      motion = Motion.between(sheet[0], target, pose)
+      landings.push(sheet.map(cell => at.get(motion.apply(cell)) else 0))
+    }
+  }
+
+  Search {
+    piece_count,
+    piece_size: sheet.size / piece_count,
+    whole_sheet: u64.max_value() >> (max_stamps - sheet.size),
+    neighbors: sheet.map(cell => cell.neighbors().filter_map(next => at.get(next)).sum()),
+    landings,
+  }
+}
+
+// Adds a stamp to the first piece, and tries every way to finish it. `beside` has the stamps next
+// to the piece. `tried` has those that an earlier call has dealt with, which this one leaves out so
+// that no piece is grown twice.
+fn Search.grow(
+  self,
+  stamp: Int,
+  piece: Stamps,
+  beside: Stamps,
+  tried: Stamps,
+  images: [Image],
+  edit found: List<List<Stamps>>,
+) {
+  grown = piece | only(stamp)
+  fitting = @extend_images(images, stamp, grown)
+  if fitting.size < @piece_count - 1 { return }
+
+  if grown.count_ones() == @piece_size {
+    // A symmetrical piece reaches the same place by several motions.
+    var places = fitting.map(image => image.stamps).sorted()
+    places.dedup()
+    cover(@whole_sheet & ~grown, places, [grown], edit found)
+    return
+  }
+
+  around = beside | @neighbors[stamp]
+  var left_out = tried | grown
+  while (around & ~left_out) != 0 {
+    next = (around & ~left_out).trailing_zeros()
+    @grow(next, grown, around, left_out, fitting, edit found)
+    left_out |= only(next)
+  }
+}
+
+// Adds the new stamp to each image, and keeps those that stay on the sheet and clear of the piece.
+fn Search.extend_images(self, images: [Image], stamp: Int, piece: Stamps) -> List<Image> {
+  var fitting = List<Image>()
+  fitting.reserve(images.size)
+  for image in images {
+    landing = @landings[image.motion][stamp]
+    stamps = image.stamps | landing
+    if landing != 0 and (stamps & piece) == 0 { fitting.push(Image { ..image, stamps }) }
+  }
+
+  fitting
+}
+
+// Finds each way to cover the remaining stamps exactly, with pieces in these places.
+fn cover(remaining: Stamps, places: [Stamps], pieces: [Stamps], edit found: List<List<Stamps>>) {
+  if remaining == 0 {
+    found.push(pieces)
+    return
+  }
+
+  first = only(remaining.trailing_zeros())
+  for place in places {
+    if (place & first) != 0 and (place & ~remaining) == 0 {
+      cover(remaining & ~place, places, pieces + [place], edit found)
+    }
+  }
+}

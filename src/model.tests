@@ -1,0 +1,63 @@
+// A slow and obvious reading of the spec, for the tests to compare with. It calls none of the
+// program's code.
+import ./grid { Cell }
+
+pub fn touches(a: Cell, b: Cell) -> Bool { (a.x - b.x).abs() + (a.y - b.y).abs() == 1 }
+
+pub fn ordered(cells: [Cell]) -> List<Cell> { cells.sorted_by(cell => (cell.y, cell.x)) }
+
+// Returns a value that two shapes share just if one can be turned or flipped to match the other.
+pub fn shape_of(cells: [Cell]) -> List<(Int, Int)> {
+  var points = cells.map(cell => (cell.x, cell.y)), views = List<List<(Int, Int)>>()
+  for _ in 0..2 {
+    points = points.map(((x, y)) => (y, x))
+    for _ in 0..4 {
+      points = points.map(((x, y)) => (y, -x))
+      (first_x, first_y) = points.min() else panic("the shape is empty")
+      views.push(points.map(((x, y)) => (x - first_x, y - first_y)).sorted())
+    }
+  }
+
+  views.sorted()[0]
+}
+
+// Returns every connected piece of this size that has the first of the cells.
+fn first_pieces(cells: [Cell], size: Int) -> List<List<Cell>> {
+  var pieces: List<List<Cell>> = [[cells[0]]]
+  for _ in 1..size {
+    var larger = Set<List<Cell>>()
+    for piece in pieces {
+      for cell in cells {
+        if not piece.has(cell) and piece.any(other => touches(cell, other)) {
+          larger.add(ordered(piece + [cell]))
+        }
+      }
+    }
+
+    pieces = larger.keys()
+  }
+
+  pieces
+}
+
+// Returns every division into connected pieces of one shape. The sheet is in reading order.
+pub fn equal_divisions(sheet: [Cell], piece_count: Int) -> Set<List<List<Cell>>> {
+  var started: List<List<List<Cell>>> = [[]]
+  if sheet.size % piece_count != 0 { return Set() }
+
+  for _ in 0..piece_count {
+    var longer = List<List<List<Cell>>>()
+    for pieces in started {
+      rest = sheet.filter(cell => not pieces.any(piece => piece.has(cell)))
+      for piece in first_pieces(rest, sheet.size / piece_count) {
+        if pieces.is_empty() or shape_of(piece) == shape_of(pieces[0]) {
+          longer.push(pieces + [piece])
+        }
+      }
+    }
+
+    started = longer
+  }
+
+  Set.of(started)
+}
