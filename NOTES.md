@@ -3,9 +3,9 @@
 ## Open questions about the spec
 - **Is a sheet rejected if a straight tear divides it equally, but breaks the rule about the stars?**
   It's taken to be, since a reader could think that they had solved it.
-- **What is a single straight tear when there are three or four pieces?** It's taken to be one line
-  of perforations, torn from one side of the sheet to the other. It may cross gaps in a ragged
-  sheet, and so leave more than two pieces.
+- **What is a single straight tear when there are three or four pieces?** It's taken to mean that
+  all of the tearing lies along one line, which may cross gaps in a ragged sheet and so leave more
+  than two pieces.
 
 ## Rules that must always hold
 1. The pieces in the key use every stamp of the sheet, and none twice.

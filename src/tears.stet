@@ -1,0 +1,45 @@
+// Where a division tears the sheet, and whether it does so in a straight line.
+import ./divisions { Piece }
+import ./grid { Cell }
+
+// The perforation along the left or the top of a cell.
+pub data Perforation { side: Side, cell: Cell }
+pub type Side = left | top
+
+// Returns the perforations that lie between two different pieces.
+pub fn tears(pieces: [Piece]) -> List<Perforation> {
+  var torn = List<Perforation>()
+  for piece in pieces {
+    for cell in piece {
+      for (side, beyond) in [
+        (Side.left, Cell { x: cell.x - 1, y: cell.y }),
+        (Side.top, Cell { x: cell.x, y: cell.y - 1 }),
+      ] {
+        if not piece.has(beyond) and pieces.any(other => other.has(beyond)) {
+          torn.push(Perforation { side, cell })
+        }
+      }
+    }
+  }
+
+  torn
+}
+
+// Whether all of the tearing lies along one line, which may cross gaps in the sheet.
+pub fn is_one_straight_tear(pieces: [Piece]) -> Bool {
+  torn = tears(pieces)
+  torn.all(tear => tear.side == :left and tear.cell.x == torn[0].cell.x)
+    or torn.all(tear => tear.side == :top and tear.cell.y == torn[0].cell.y)
+}
+
+// Whether a straight tear takes some of the pieces off whole, which gives a solver an easy start.
+pub fn can_start_straight(pieces: [Piece]) -> Bool {
+  // Each bit of `chosen` picks a piece. The last piece always stays behind.
+  for chosen in 1..(1 << (pieces.size - 1)) {
+    var parts: List<Piece> = [[], []]
+    for at, piece in pieces { parts[(chosen >> at) & 1].extend(piece) }
+    if is_one_straight_tear(parts) { return true }
+  }
+
+  false
+}
