@@ -1,0 +1,33 @@
+// Stars are the special stamps. When a sheet has any, each piece has to get exactly one.
+import random
+import ./divisions { Division, Piece }
+import ./grid { Cell }
+
+// Whether a division meets the rule about stars. A sheet without stars has no such rule.
+pub fn allow(stars: [Cell], pieces: [Piece]) -> Bool {
+  stars.is_empty() or pieces.all(piece => stars.count(star => piece.has(star)) == 1)
+}
+
+// Returns a star for each piece of the answer, placed so that every rival breaks the rule. Returns
+// none if no placing does that.
+pub fn choose(answer: [Piece], rivals: [Division], edit rng: random.Rng) -> List<Cell>? {
+  // Otherwise the stars would tend to mark the top left corners of the pieces.
+  var candidates = copy answer
+  for edit piece in candidates { rng.shuffle(edit piece) }
+
+  stars = try complete([], candidates, rivals)
+  grid.in_reading_order(stars)
+}
+
+// Tries each way of adding a star for the pieces that don't have one yet.
+fn complete(stars: [Cell], pieces: [Piece], rivals: [Division]) -> List<Cell>? {
+  if stars.size == pieces.size {
+    return if rivals.any(rival => allow(stars, rival)) { none } else { stars }
+  }
+
+  for cell in pieces[stars.size] {
+    if complete(stars + [cell], pieces, rivals) is some(found) { return found }
+  }
+
+  none
+}
