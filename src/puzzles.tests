@@ -1,0 +1,38 @@
+import ./sketch { cells_of, pieces_of }
+
+fn puzzle_of(sketch: Str) -> Puzzle {
+  var rng = random.new(1)
+  from_pieces(pieces_of(sketch), edit rng)
+}
+
+test "a sheet with one division gets no stars" {
+  sketch = "A.../AAB./ABBB"
+  puzzle = puzzle_of(sketch)
+  expect puzzle.question == Question { sheet: cells_of(sketch), piece_count: 2, stars: [] }
+  expect puzzle.answer == pieces_of(sketch) and puzzle.rival_count == 0
+}
+
+test "a sheet with a rival gets stars that remove it" {
+  puzzle = puzzle_of("AA../ABBC/DBCC/DD..")
+  expect puzzle.rival_count == 1 and puzzle.question.stars.size == 4
+  expect stars.allow(puzzle.question.stars, pieces_of("AA../ABBC/DBCC/DD.."))
+  expect not stars.allow(puzzle.question.stars, pieces_of("AA../ABCC/DBBC/DD.."))
+}
+
+test "the order in which the pieces were made leaves no trace" {
+  var rng = random.new(1)
+  sketch = "AA../ABBC/DBCC/DD.."
+  jumbled = pieces_of(sketch).map(piece => piece.reversed()).reversed()
+  expect from_pieces(jumbled, edit rng) == puzzle_of(sketch)
+}
+
+test "a straight tear is rejected, whether it's the answer or a rival" {
+  expect puzzle_of(each("AAA./.BBB", "AAB/ABB")) fails :straight_tear
+}
+
+test "pieces that differ, fall apart or overlap are rejected" {
+  expect puzzle_of(each("AAAB/.BBB", "AAAB/ABB./.B..", "AB/BA")) fails :not_an_equal_division
+
+  var rng = random.new(1)
+  expect from_pieces([cells_of("##."), cells_of(".##")], edit rng) fails :not_an_equal_division
+}
