@@ -61,3 +61,23 @@ pub fn equal_divisions(sheet: [Cell], piece_count: Int) -> Set<List<List<Cell>>>
 
   Set.of(started)
 }
+
+// Returns the divisions that give each piece one star, or all of them if there are no stars.
+pub fn with_one_star_each(all: [List<List<Cell>>], stars: [Cell]) -> List<List<List<Cell>>> {
+  all.filter(pieces => stars.size == 0 or pieces.all(piece => piece.count(c => stars.has(c)) == 1))
+}
+
+// Whether some line has every pair of touching stamps from different pieces lying across it.
+pub fn is_straight(pieces: [List<Cell>]) -> Bool {
+  var midpoints = List<Cell>()  // These are doubled, so one between two columns has an odd x.
+  for i, piece in pieces {
+    for a in piece {
+      for b in pieces[..i].join([]) {
+        if touches(a, b) { midpoints.push(Cell { x: a.x + b.x, y: a.y + b.y }) }
+      }
+    }
+  }
+
+  midpoints.all(point => point.x % 2 != 0 and point.x == midpoints[0].x)
+    or midpoints.all(point => point.y % 2 != 0 and point.y == midpoints[0].y)
+}

@@ -1,0 +1,58 @@
+import ./divisions
+import ./model
+import ./sketch { cells_of, pieces_of }
+
+// The model is too slow for larger pieces.
+type SmallSize = Int where 4 <= it <= 7
+
+test "the model finds the key's answer and no other" (
+  piece_count: PieceCount,
+  piece_size: SmallSize,
+  needs_stars: Bool,
+  seed: u64,
+) {
+  set_time_limit(120s)
+  puzzle = make(Recipe { piece_count, piece_size, needs_stars, seed })
+  question = puzzle.question
+  expect question.piece_count == piece_count and question.sheet.size == piece_count * piece_size
+
+  all = model.equal_divisions(question.sheet, piece_count).keys()
+  expect model.with_one_star_each(all, question.stars) == [puzzle.answer]
+  expect not all.any(pieces => model.is_straight(pieces))
+  expect puzzle.rival_count == all.size - 1
+  expect question.stars.size == if all.size == 1 { 0 } else { piece_count }
+  expect not needs_stars or all.size > 1
+}
+
+// Each pose makes the search start from another stamp, and so take another route.
+test "a large sheet has the same number of divisions from every side" {
+  set_time_limit(120s)
+  piece_count = each(2, 3, 4)
+  puzzle = make(Recipe { piece_count, piece_size: each(9, 11), needs_stars: true, seed: 1 })
+  for pose in Pose.all {
+    sheet = grid.in_reading_order(puzzle.question.sheet.map(cell => pose.apply(cell)))
+    expect divisions.find_all(sheet, piece_count).size == puzzle.rival_count + 1
+  }
+}
+
+test "a seed repeats its puzzle, and other seeds make others" {
+  recipe = Recipe { piece_count: 3, piece_size: 8, needs_stars: false, seed: 0 }
+  expect make(recipe) == make(recipe)
+
+  sheets = List.filled_by(20, seed => make(Recipe { ..recipe, seed: u64(seed) }).question.sheet)
+  expect Set.of(sheets).size == 20
+}
+
+test "dull sheets are passed over" {
+  expect not is_dull(pieces_of("A.../AAB./ABBB"))
+  expect is_dull(pieces_of("AAA./ABBB/.B.."))            // No copy is turned or flipped.
+  expect is_dull(pieces_of("AAAB/..CB/..CB/..C."))       // The pieces are plain strips.
+  expect is_dull(pieces_of("AAAB/ABBB"))                 // The sheet is symmetrical.
+  expect is_dull(pieces_of("AAAB/A..B/CCBB/.C../.C.."))  // The sheet has a hole.
+  expect is_dull(pieces_of("A.../AAB./ABBB/.CCC/..C."))  // C comes off with a straight tear.
+}
+
+test "a hole is a gap that can't be reached from outside by sides" {
+  expect has_hole(cells_of(each("###/#.#/###", "##./#.#/###")))
+  expect not has_hole(cells_of(each("#.#/#.#/###", "#")))
+}
