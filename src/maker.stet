@@ -53,15 +53,17 @@ fn grow_shape(size: PieceSize, edit rng: random.Rng) -> Piece {
 
 // Returns pieces that make one sheet, which lies against both axes.
 fn fit_copies(shape: [Cell], count: PieceCount, edit rng: random.Rng) -> Division {
-  var pieces: Division = [shape]
+  var pieces: Division = [shape], sheet = copy shape
   while pieces.size < count {
-    places = places_beside(pieces.join([]), shape)
+    places = places_beside(sheet, shape)
     weights = places.map(place => snugness.powi(place.shared_sides))
     chosen = rng.weighted(weights) else panic("a copy always fits somewhere")
-    pieces.push(places[chosen].motion.move(shape))
+    piece = places[chosen].motion.move(shape)
+    sheet.extend(piece)
+    pieces.push(piece)
   }
 
-  slide = grid.to_corner(pieces.join([]), :upright)
+  slide = grid.to_corner(sheet, :upright)
   pieces.map(piece => slide.move(piece))
 }
 

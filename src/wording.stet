@@ -1,0 +1,33 @@
+// What the puzzle and its key say, whether they're printed as text or drawn.
+import ./puzzles { Puzzle, Question }
+
+pub const title = "Tear Into Equal Shapes"
+
+// The first sentence is the task, and the others are its conditions.
+pub fn instructions(question: Question) -> List<Text> {
+  count = number_word(question.piece_count)
+  var lines: List<Text> = [
+    "Tear this sheet along its perforations into {count} pieces of the same shape.",
+    "Use all {question.sheet.size} stamps. Each piece must hold together by the sides of its stamps.",
+    "A piece may be turned or flipped over to match another.",
+  ]
+  if not question.stars.is_empty() { lines.push("Each piece must have exactly one star.") }
+  lines.push("There is only one way to do it.")
+  lines
+}
+
+pub fn explanation(puzzle: Puzzle) -> List<Text> {
+  count = number_word(puzzle.answer.size)
+  var lines: List<Text> = ["Each of the {count} pieces has {puzzle.answer[0].size} stamps."]
+  if puzzle.rival_count > 0 {
+    ways = puzzle.rival_count.with_noun("other way", "other ways")
+    lines.push("The stars rule out {ways} to tear the sheet into equal shapes.")
+  }
+
+  lines
+}
+
+// Returns the name of the piece at this position in the answer.
+pub fn letter(position: Int) -> Char { Char("ABCD"[position]) }
+
+fn number_word(piece_count: Int) -> Str { ["two", "three", "four"][piece_count - 2] }
