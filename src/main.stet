@@ -1,6 +1,9 @@
 import cli
+import io
 import ./maker { PieceCount, PieceSize, Recipe }
+import ./pages
 import ./plain_text
+import ./puzzles { Puzzle }
 import ./wording
 
 // Makes a puzzle in which a ragged sheet of stamps has to be torn into pieces of the same shape.
@@ -10,10 +13,11 @@ data Options {
   stars: Bool,             // keep looking until a sheet needs stars
   seed: u64?,              // make this numbered puzzle, and not a random one
   answer: Bool,            // print the answer too
+  out: cli.File?,          // save the pictures in this folder
 }
 
 Options is cli.Cli {
-  pieces as "-p --pieces", size as "-n --size", seed as "-s --seed"
+  pieces as "-p --pieces", size as "-n --size", seed as "-s --seed", out as "-o --out FOLDER"
 }
 
 // A seed that's chosen for the user is short enough to copy from a printed page.
@@ -23,6 +27,22 @@ const random_seeds = 1_000_000
 fn options_for(recipe: Recipe) -> Text {
   stars = if recipe.needs_stars { " --stars" } else { "" }
   "--pieces {recipe.piece_count} --size {recipe.piece_size}{stars} --seed {recipe.seed}"
+}
+
+// Each recipe has its own number, so a new puzzle never replaces a different one's files.
+fn sheet_number(recipe: Recipe) -> Text {
+  stars = if recipe.needs_stars { "-stars" } else { "" }
+  "{recipe.piece_count}x{recipe.piece_size}{stars}-{recipe.seed}"
+}
+
+fn save_pictures(folder: Path, number: Str, puzzle: Puzzle) {
+  io.make_folders(folder)
+  save_picture(folder, "{number}-puzzle.svg", pages.puzzle(puzzle.question, number))
+}
+
+fn save_picture(folder: Path, name: Str, svg: Str) {
+  io.save("{folder}/{name}", svg)
+  Console.print("Saved {name}")
 }
 
 fn main() -> u8 {
@@ -39,5 +59,11 @@ fn main() -> u8 {
   Console.print("{wording.title}\n\n{plain_text.puzzle(puzzle.question)}")
   if options.answer { Console.print(plain_text.key(puzzle)) }
   Console.print("To make it again: tear {options_for(recipe)}")
+  if options.out is some(folder) {
+    save_pictures(folder.path(), sheet_number(recipe), puzzle) catch e {
+      return io.report(1, "tear: {e}")
+    }
+  }
+
   0
 }

@@ -1,5 +1,5 @@
 // These tests run the real main on a simulated machine.
-import server/scenarios { CommandResult, run_command }
+import server/scenarios { CommandResult, read_file, run_command, write_file }
 
 fn with_tool(scene: fn()) { scenarios.run(main, autostart: false, scene) }
 
@@ -28,7 +28,7 @@ test "a puzzle is printed without its answer" with scenarios {
 
 test "a puzzle with stars is printed with their rule, and its answer on request" with scenarios {
   expected = """
-    Each piece must have exactly one star.
+    Each piece must have exactly one star, which can be anywhere in it.
     There is only one way to do it.
 
                 #
@@ -73,5 +73,22 @@ test "a number that's out of range is refused" with scenarios {
   with_tool(() => {
     expect run_command(arguments)
       == CommandResult { exit_code: 2, stderr: "tear: {message} (see --help)\n" }
+  })
+}
+
+test "--out makes the folder and saves the picture" with scenarios {
+  with_tool(() => {
+    run = run_command("-p 2 -n 5 -s 2 --out spring/issue")
+    expect run.exit_code == 0 and run.stdout.ends_with("Saved 2x5-2-puzzle.svg\n")
+    expect read_file("spring/issue/2x5-2-puzzle.svg") is some(svg) and svg.contains("Sheet 2x5-2")
+  })
+}
+
+test "a picture that can't be saved is reported" with scenarios {
+  with_tool(() => {
+    write_file("taken", "")
+    run = run_command("--out taken")
+    expect run.exit_code == 1 and not run.stdout.contains("Saved")
+    expect run.stderr.starts_with("tear: \"taken\": ")
   })
 }

@@ -11,7 +11,10 @@ pub fn instructions(question: Question) -> List<Text> {
     "Use all {question.sheet.size} stamps. Each piece must hold together by the sides of its stamps.",
     "A piece may be turned or flipped over to match another.",
   ]
-  if not question.stars.is_empty() { lines.push("Each piece must have exactly one star.") }
+  if not question.stars.is_empty() {
+    lines.push("Each piece must have exactly one star, which can be anywhere in it.")
+  }
+
   lines.push("There is only one way to do it.")
   lines
 }
