@@ -1,6 +1,7 @@
 // Draws stamps, and the album page that they're mounted on.
 import markup
 import ./grid { Bounds, Cell }
+import ./tears { Perforation }
 
 // The side of a stamp, in the units that it's drawn in.
 pub const side = 60
@@ -56,6 +57,23 @@ pub fn stamp(cell: Cell, is_star: Bool, tint: Tint) -> Html {
   design: Literal = if is_star { "star" } else { "ship" }
   """
     <use xlink:href="#{design}" x="{cell.x * side}" y="{cell.y * side}" fill="{tint.paper}" color="{tint.ink}"/>
+
+    """
+}
+
+// A heavy line shows the tears even when the tints are printed in gray.
+pub fn tear_lines(torn: [Perforation]) -> Html {
+  strokes = torn.map(tear => {
+    direction = match tear.side {
+      :left => "v"
+      :top => "h"
+    }
+
+    "M{tear.cell.x * side} {tear.cell.y * side}{direction}{side}"
+  })
+
+  """
+    <path d="{strokes.join("")}" fill="none" stroke="#222a33" stroke-width="5" stroke-linecap="round"/>
 
     """
 }

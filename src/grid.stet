@@ -5,14 +5,14 @@ pub data Cell { x: Int, y: Int }
 
 // The eight ways to put a shape down. A flip swaps left and right, and comes before the turn.
 pub table Pose  | description: Str {
-  upright       | "as it is"
+  upright       | "moved along"
   right         | "turned right"
   half          | "turned halfway"
   left          | "turned left"
-  flipped       | "flipped"
-  flipped_right | "flipped, turned right"
-  flipped_half  | "flipped, turned halfway"
-  flipped_left  | "flipped, turned left"
+  flipped       | "flipped left to right"
+  flipped_right | "flipped, then turned right"
+  flipped_half  | "flipped top to bottom"
+  flipped_left  | "flipped, then turned left"
 }
 
 // Turns or flips a cell around (0, 0).

@@ -13,7 +13,7 @@ data Options {
   stars: Bool,             // keep looking until a sheet needs stars
   seed: u64?,              // make this numbered puzzle, and not a random one
   answer: Bool,            // print the answer too
-  out: cli.File?,          // save the pictures in this folder
+  out: cli.File?,          // save the puzzle and its key in this folder, as SVG
 }
 
 Options is cli.Cli {
@@ -38,6 +38,7 @@ fn sheet_number(recipe: Recipe) -> Text {
 fn save_pictures(folder: Path, number: Str, puzzle: Puzzle) {
   io.make_folders(folder)
   save_picture(folder, "{number}-puzzle.svg", pages.puzzle(puzzle.question, number))
+  save_picture(folder, "{number}-key.svg", pages.key(puzzle, number))
 }
 
 fn save_picture(folder: Path, name: Str, svg: Str) {

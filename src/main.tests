@@ -76,11 +76,15 @@ test "a number that's out of range is refused" with scenarios {
   })
 }
 
-test "--out makes the folder and saves the picture" with scenarios {
+test "--out makes the folder and saves both pictures" with scenarios {
   with_tool(() => {
     run = run_command("-p 2 -n 5 -s 2 --out spring/issue")
-    expect run.exit_code == 0 and run.stdout.ends_with("Saved 2x5-2-puzzle.svg\n")
-    expect read_file("spring/issue/2x5-2-puzzle.svg") is some(svg) and svg.contains("Sheet 2x5-2")
+    expect run.exit_code == 0
+      and run.stdout.ends_with("Saved 2x5-2-puzzle.svg\nSaved 2x5-2-key.svg\n")
+    for (name, title) in [("puzzle", "Shapes</title>"), ("key", "The Key</title>")] {
+      svg = read_file("spring/issue/2x5-2-{name}.svg") else panic("it wasn't saved")
+      expect svg.contains(title) and svg.contains("Sheet 2x5-2")
+    }
   })
 }
 

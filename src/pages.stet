@@ -1,8 +1,9 @@
-// Lays out the puzzle as an SVG page.
+// Lays out the puzzle and its key as SVG pages.
 import markup
 import ./artwork { Tint }
 import ./grid
-import ./puzzles { Question }
+import ./puzzles { Puzzle, Question }
+import ./tears
 import ./wording
 
 const page_width = 720
@@ -15,15 +16,42 @@ const mount_width = page_width - 2 * margin
 const plain_tint = Tint { paper: "#fffdf6", ink: "#7f9bb8" }
 const star_tint = Tint { paper: "#fffdf6", ink: "#a32638" }
 
+const piece_tints = [
+  Tint { paper: "#fbd5d2", ink: "#b03a3a" },
+  Tint { paper: "#cfe6fa", ink: "#2a62a0" },
+  Tint { paper: "#fcefb4", ink: "#946a08" },
+  Tint { paper: "#d2eecb", ink: "#2f7a45" },
+]
+
 // This takes only the question, so that nothing in the file can give the answer away.
 pub fn puzzle(question: Question, sheet_number: Str) -> Text {
   var page = Page.new(wording.title)
   page.add_paragraph(wording.instructions(question))
-  page.add_sheet(question.sheet, question.sheet.map(cell => {
+  stamps = question.sheet.map(cell => {
     is_star = question.stars.has(cell)
     artwork.stamp(cell, is_star, if is_star { star_tint } else { plain_tint })
-  }))
+  })
 
+  page.add_sheet(question.sheet, stamps, 560)
+
+  page.finish(sheet_number)
+}
+
+pub fn key(solved: Puzzle, sheet_number: Str) -> Text {
+  tinted = List.filled_by(solved.answer.size, at => {
+    solved.answer[at].map(
+      cell => artwork.stamp(cell, solved.question.stars.has(cell), piece_tints[at])
+    )
+  })
+
+  var page = Page.new("{wording.title}: The Key")
+  page.add_paragraph(wording.explanation(solved))
+  page.add_sheet(
+    solved.question.sheet,
+    tinted.join([]) + [artwork.tear_lines(tears.tears(solved.answer))],
+    400,
+  )
+  page.add_separated_pieces(solved, tinted)
   page.finish(sheet_number)
 }
 
@@ -49,12 +77,34 @@ fn Page.add_paragraph(edit self, lines: [Text]) {
   }
 }
 
-fn Page.add_sheet(edit self, sheet: [grid.Cell], drawing: [Html]) {
+fn Page.add_sheet(edit self, sheet: [grid.Cell], drawing: [Html], max_height: Int) {
   box = grid.bounds(sheet)
-  scale = artwork.scale_to_fit(box, mount_width - 2 * padding, 560)
+  scale = artwork.scale_to_fit(box, mount_width - 2 * padding, max_height)
   height = artwork.scaled_height(box, scale)
   top = @add_mount(height)
   @parts.push(artwork.centered(drawing, box, scale, page_width / 2, top + height / 2))
+}
+
+// Shows the pieces apart and at one scale, each the same way up as it was in the sheet.
+fn Page.add_separated_pieces(edit self, solved: Puzzle, drawings: [List<Html>]) {
+  columns = if drawings.size == 3 { 3 } else { 2 }
+  rows = drawings.size / columns
+  column_width = (mount_width - padding) / columns
+
+  boxes = solved.answer.map(piece => grid.bounds(piece))
+  scales = boxes.map(box => artwork.scale_to_fit(box, column_width - padding, 170))
+  scale = scales.min_by(fit => fit) else panic("there are pieces")
+  height = boxes.map(box => artwork.scaled_height(box, scale)).max() else panic("there are pieces")
+  caption_height = 24
+  row_height = height + caption_height + padding
+
+  top = @add_mount(rows * row_height - padding)
+  for at, drawing in drawings {
+    x = margin + padding / 2 + (at % columns) * column_width + column_width / 2
+    y = top + (at / columns) * row_height
+    @parts.push(artwork.centered(drawing, boxes[at], scale, x, y + height / 2))
+    @parts.push(label(wording.caption(solved, at), 13, x, y + height + caption_height))
+  }
 }
 
 // Adds a card for stamps to lie on, with this much room inside. Returns where that room starts.

@@ -1,5 +1,8 @@
+import random
 import ./grid { Cell }
 import ./maker { PieceCount, Recipe }
+import ./puzzles
+import ./sketch { pieces_of }
 
 data Drawn { cell: Cell, is_star: Bool, paper: Text, ink: Text }
 
@@ -37,4 +40,26 @@ test "the puzzle shows the sheet and its stars, and no hint of the pieces" (
   expect Set.of(stamps.map(stamp => (stamp.is_star, stamp.paper, stamp.ink))).size
     == if question.stars.is_empty() { 1 } else { 2 }
   expect svg.contains("exactly one star") == not question.stars.is_empty()
+}
+
+test "the key gives each piece its own tint, in the sheet and apart from it" (
+  piece_count: PieceCount,
+  needs_stars: Bool,
+  seed: u64,
+) {
+  solved = maker.make(Recipe { piece_count, piece_size: 6, needs_stars, seed })
+  shown = drawings(key(solved, "1"))
+  apart = shown[1..]
+  expect shown[0] == apart.join([])
+  expect apart.map(piece => piece.map(stamp => stamp.cell)) == solved.answer
+  expect apart.all(piece => piece.all(stamp => stamp.paper == piece[0].paper))
+  expect Set.of(apart.map(piece => piece[0].paper)).size == piece_count
+  expect shown[0].all(stamp => stamp.is_star == solved.question.stars.has(stamp.cell))
+}
+
+test "the key marks the tears, and says how the pieces match" {
+  var rng = random.new(1)
+  svg = key(puzzles.from_pieces(pieces_of("A.../AAB./ABBB"), edit rng), "1")
+  expect svg.contains(`d="M120 60v60M60 120v60M60 120h60"`)
+  expect svg.contains(">B is A turned left<")
 }

@@ -1,4 +1,5 @@
 // What the puzzle and its key say, whether they're printed as text or drawn.
+import ./grid
 import ./puzzles { Puzzle, Question }
 
 pub const title = "Tear Into Equal Shapes"
@@ -32,5 +33,14 @@ pub fn explanation(puzzle: Puzzle) -> List<Text> {
 
 // Returns the name of the piece at this position in the answer.
 pub fn letter(position: Int) -> Char { Char("ABCD"[position]) }
+
+// Says how to lay the first piece on the one at this position in the answer.
+pub fn caption(puzzle: Puzzle, position: Int) -> Text {
+  if position == 0 { return "{letter(0)}" }
+
+  motion = grid.find_motion(puzzle.answer[0], puzzle.answer[position])
+    else panic("the pieces have one shape")
+  "{letter(position)} is {letter(0)} {motion.pose.description}"
+}
 
 fn number_word(piece_count: Int) -> Str { ["two", "three", "four"][piece_count - 2] }
