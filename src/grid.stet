@@ -1,4 +1,5 @@
 // Squares on a grid, and the shapes that they make. A shape is a list of cells, in any order.
+import ./rules
 
 // As on a page, y grows downward.
 pub data Cell { x: Int, y: Int }
@@ -44,7 +45,11 @@ pub fn Motion.apply(self, cell: Cell) -> Cell {
   Cell { x: posed.x + @dx, y: posed.y + @dy }
 }
 
-pub fn Motion.move(self, shape: [Cell]) -> List<Cell> { shape.map(cell => @apply(cell)) }
+pub fn Motion.move(self, shape: [Cell]) -> List<Cell> {
+  claim rules.moves_rigidly(shape, result)
+
+  shape.map(cell => @apply(cell))
+}
 
 // Returns the four cells that share a side with this one.
 pub fn Cell.neighbors(self) -> [Cell; 4] {
@@ -83,6 +88,7 @@ pub fn to_corner(shape: [Cell], pose: Pose) -> Motion {
 // the poses that come first, so it flips only if it has to.
 pub fn find_motion(from: [Cell], to: [Cell]) -> Motion? {
   require not from.is_empty()
+  claim if result is not none { rules.same_shape(from, to) }
 
   for pose in Pose.all {
     for target in to {
@@ -98,10 +104,17 @@ pub fn find_motion(from: [Cell], to: [Cell]) -> Motion? {
 // Whether each cell can be reached from each other, by steps across a shared side.
 pub fn is_connected(shape: [Cell]) -> Bool {
   require not shape.is_empty()
+  claim if result { rules.holds_together(shape) }
 
   var reached: List<Cell> = [shape[0]], next = 0
   while next < reached.size {
-    for neighbor in reached[next].neighbors() {
+    invariant rules.is_built_up(reached) and every cell in reached { shape.has(cell) }
+
+    current = reached[next]
+    for neighbor in current.neighbors() {
+      invariant rules.is_built_up(reached) and every cell in reached { shape.has(cell) }
+      invariant next < reached.size and reached[next] == current
+
       if shape.has(neighbor) and not reached.has(neighbor) { reached.push(neighbor) }
     }
 

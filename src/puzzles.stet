@@ -2,6 +2,7 @@
 import random
 import ./divisions { Division, Piece }
 import ./grid { Cell }
+import ./rules
 import ./stars
 import ./tears
 
@@ -13,6 +14,10 @@ pub type Puzzle {
   pub readonly answer: Division,
   pub readonly rival_count: Size,  // how many other equal divisions the stars remove
 }
+  claim @answer.size == @question.piece_count
+  claim rules.uses_every_stamp_once(@question.sheet, @answer)
+  claim every piece in @answer { rules.holds_together(piece) }
+  claim every piece in @answer { rules.same_shape(@answer[0], piece) }
 
 pub type Rejection = not_an_equal_division | straight_tear | rivals_remain
 
@@ -45,6 +50,15 @@ fn first_stamp(piece: [Cell]) -> (Int, Int) { (piece[0].y, piece[0].x) }
 
 // Whether the pieces are connected, have one shape, and use each stamp of the sheet once.
 fn is_equal_division(sheet: [Cell], pieces: [Piece]) -> Bool {
+  claim if result { rules.uses_every_stamp_once(sheet, pieces) }
+  claim if result {
+    every piece in pieces { rules.holds_together(piece) }
+  }
+
+  claim if result {
+    every piece in pieces { rules.same_shape(pieces[0], piece) }
+  }
+
   sheet.all(cell => pieces.sum(piece => piece.count(stamp => stamp == cell)) == 1)
     and pieces.all(piece => piece.all(cell => sheet.has(cell)))
     and pieces.all(piece => grid.is_connected(piece))

@@ -1,0 +1,45 @@
+// The spec's rules, for the claims to use. None of them calls the code that it judges.
+import ./grid { Cell }
+
+pub spec fn uses_every_stamp_once(sheet: [Cell], pieces: [List<Cell>]) -> Bool {
+  (every cell in sheet {
+    pieces.sum(piece => piece.count(stamp => stamp == cell)) == 1
+  })
+    and every piece in pieces {
+      every cell in piece { sheet.has(cell) }
+    }
+}
+
+pub spec fn same_cells(a: [Cell], b: [Cell]) -> Bool {
+  (every cell in a { b.has(cell) }) and every cell in b { a.has(cell) }
+}
+
+pub spec fn share_a_side(a: Cell, b: Cell) -> Bool { (a.x - b.x).abs() + (a.y - b.y).abs() == 1 }
+
+// Each stamp after the first is attached to an earlier one.
+pub spec fn is_built_up(order: [Cell]) -> Bool {
+  every i in 1..order.size {
+    any j in 0..i { share_a_side(order[j], order[i]) }
+  }
+}
+
+pub spec fn holds_together(piece: [Cell]) -> Bool {
+  any order: [Cell] { same_cells(order, piece) and is_built_up(order) }
+}
+
+pub spec fn squared_distance(a: Cell, b: Cell) -> Int {
+  (a.x - b.x) * (a.x - b.x) + (a.y - b.y) * (a.y - b.y)
+}
+
+// Any two stamps are as far apart after the move as they were before.
+pub spec fn moves_rigidly(from: [Cell], to: [Cell]) -> Bool {
+  from.size == to.size and every i in 0..from.size {
+    every j in 0..from.size {
+      squared_distance(from[i], from[j]) == squared_distance(to[i], to[j])
+    }
+  }
+}
+
+pub spec fn same_shape(a: [Cell], b: [Cell]) -> Bool {
+  any moved: [Cell] { moves_rigidly(a, moved) and same_cells(moved, b) }
+}
