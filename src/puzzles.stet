@@ -18,12 +18,35 @@ pub type Puzzle {
   claim rules.uses_every_stamp_once(@question.sheet, @answer)
   claim every piece in @answer { rules.holds_together(piece) }
   claim every piece in @answer { rules.same_shape(@answer[0], piece) }
+  claim @question.stars.is_empty() or rules.one_star_each(@question.stars, @answer)
+  claim not rules.is_straight_tear(@answer)
 
 pub type Rejection = not_an_equal_division | straight_tear | rivals_remain
 
 // Makes the puzzle whose sheet is these pieces put together, and whose only answer is to part them
 // again.
 pub fn from_pieces(pieces: [Piece], edit rng: random.Rng) -> Puzzle {
+  claim if succeeds {
+    every found in divisions.find_all(result.question.sheet, result.question.piece_count) {
+      not rules.is_straight_tear(found)
+    }
+  }
+
+  // Of the divisions that the search finds, only the answer meets the printed conditions.
+  claim if succeeds {
+    every found in divisions.find_all(result.question.sheet, result.question.piece_count) {
+      (result.question.stars.is_empty() or rules.one_star_each(result.question.stars, found))
+        == (found == result.answer)
+    }
+  }
+
+  // There are no stars unless the sheet needs them.
+  claim if succeeds and not result.question.stars.is_empty() {
+    any found in divisions.find_all(result.question.sheet, result.question.piece_count) {
+      found != result.answer
+    }
+  }
+
   answer = pieces.map(piece => grid.in_reading_order(piece)).sorted_by(piece => first_stamp(piece))
   sheet = grid.in_reading_order(answer.join([]))
   if not is_equal_division(sheet, answer) { fail Rejection.not_an_equal_division }
@@ -32,11 +55,13 @@ pub fn from_pieces(pieces: [Piece], edit rng: random.Rng) -> Puzzle {
   if all.any(division => tears.is_one_straight_tear(division)) { fail Rejection.straight_tear }
 
   rivals = all.filter(division => division != answer)
-  if rivals.size != all.size - 1 { panic("the search has to find the answer once") }
-
   var starred = List<Cell>()
   if not rivals.is_empty() {
     starred = stars.choose(answer, rivals, edit rng) else fail Rejection.rivals_remain
+  }
+
+  if all.filter(division => stars.allow(starred, division)) != [answer] {
+    panic("the search has to find the answer, and the stars have to leave no other")
   }
 
   Puzzle {

@@ -43,3 +43,27 @@ pub spec fn moves_rigidly(from: [Cell], to: [Cell]) -> Bool {
 pub spec fn same_shape(a: [Cell], b: [Cell]) -> Bool {
   any moved: [Cell] { moves_rigidly(a, moved) and same_cells(moved, b) }
 }
+
+pub spec fn one_star_each(stars: [Cell], pieces: [List<Cell>]) -> Bool {
+  every piece in pieces { stars.count(star => piece.has(star)) == 1 }
+}
+
+pub spec fn are_torn_apart(pieces: [List<Cell>], a: Cell, b: Cell) -> Bool {
+  share_a_side(a, b)
+    and (any piece in pieces { piece.has(a) and not piece.has(b) })
+    and (any piece in pieces { piece.has(b) })
+}
+
+// The stamps that are torn apart all face each other across one line.
+pub spec fn is_straight_tear(pieces: [List<Cell>]) -> Bool {
+  (any line: Int {
+    every a: Cell, b: Cell {
+      if are_torn_apart(pieces, a, b) { a.x + b.x == 2 * line - 1 }
+    }
+  })
+    or (any line: Int {
+      every a: Cell, b: Cell {
+        if are_torn_apart(pieces, a, b) { a.y + b.y == 2 * line - 1 }
+      }
+    })
+}

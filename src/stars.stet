@@ -2,9 +2,12 @@
 import random
 import ./divisions { Division, Piece }
 import ./grid { Cell }
+import ./rules
 
 // Whether a division meets the rule about stars. A sheet without stars has no such rule.
 pub fn allow(stars: [Cell], pieces: [Piece]) -> Bool {
+  claim result == (stars.is_empty() or rules.one_star_each(stars, pieces))
+
   stars.is_empty() or pieces.all(piece => stars.count(star => piece.has(star)) == 1)
 }
 

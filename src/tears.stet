@@ -1,23 +1,31 @@
 // Where a division tears the sheet, and whether it does so in a straight line.
 import ./divisions { Piece }
 import ./grid { Cell }
+import ./rules
 
 // The perforation along the left or the top of a cell.
 pub data Perforation { side: Side, cell: Cell }
 pub type Side = left | top
 
+// Returns the cell on the other side of the perforation.
+fn Perforation.beyond(self) -> Cell {
+  match @side {
+    :left => Cell { x: @cell.x - 1, y: @cell.y }
+    :top => Cell { x: @cell.x, y: @cell.y - 1 }
+  }
+}
+
 // Returns the perforations that lie between two different pieces.
 pub fn tears(pieces: [Piece]) -> List<Perforation> {
+  claim every tear in result { rules.are_torn_apart(pieces, tear.cell, tear.beyond()) }
+
   var torn = List<Perforation>()
   for piece in pieces {
     for cell in piece {
-      for (side, beyond) in [
-        (Side.left, Cell { x: cell.x - 1, y: cell.y }),
-        (Side.top, Cell { x: cell.x, y: cell.y - 1 }),
-      ] {
-        if not piece.has(beyond) and pieces.any(other => other.has(beyond)) {
-          torn.push(Perforation { side, cell })
-        }
+      for side in Side.all {
+        tear = Perforation { side, cell }
+        beyond = tear.beyond()
+        if not piece.has(beyond) and pieces.any(other => other.has(beyond)) { torn.push(tear) }
       }
     }
   }
@@ -27,6 +35,8 @@ pub fn tears(pieces: [Piece]) -> List<Perforation> {
 
 // Whether all of the tearing lies along one line, which may cross gaps in the sheet.
 pub fn is_one_straight_tear(pieces: [Piece]) -> Bool {
+  claim if rules.is_straight_tear(pieces) { result }
+
   torn = tears(pieces)
   torn.all(tear => tear.side == :left and tear.cell.x == torn[0].cell.x)
     or torn.all(tear => tear.side == :top and tear.cell.y == torn[0].cell.y)
