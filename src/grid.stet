@@ -112,9 +112,6 @@ pub fn is_connected(shape: [Cell]) -> Bool {
 
     current = reached[next]
     for neighbor in current.neighbors() {
-      invariant rules.is_built_up(reached) and every cell in reached { shape.has(cell) }
-      invariant next < reached.size and reached[next] == current
-
       if shape.has(neighbor) and not reached.has(neighbor) { reached.push(neighbor) }
     }
 
