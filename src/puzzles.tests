@@ -19,6 +19,10 @@ test "a sheet with a rival gets stars that remove it" {
   expect not stars.allow(puzzle.question.stars, pieces_of("AA../ABCC/DBBC/DD.."))
 }
 
+test "a sheet is rejected if no stars can remove all of its rivals" {
+  expect puzzle_of("...CDD./...CCDD/BBBCCDD/ABBBCCD/AAAB.../.AAA...") fails :rivals_remain
+}
+
 test "the order in which the pieces were made leaves no trace" {
   var rng = random.new(1)
   sketch = "AA../ABBC/DBCC/DD.."

@@ -1,0 +1,29 @@
+#!/bin/sh
+# Runs the built program, $PROGRAM, with every number and size of pieces, up to the largest.
+set -eu
+
+# Counts the stamps in a picture that have one of these designs.
+count() { grep -cE "^<use xlink:href=\"#($2)\" x=" "$1" || true; }
+
+expect_equal() {
+  [ "$2" = "$3" ] || { echo "$1: expected $3, but got $2"; exit 1; }
+}
+
+for pieces in 2 3 4; do
+  for size in $(seq 4 16); do
+    stamps=$((pieces * size))
+    for stars in '' --stars; do
+      "$PROGRAM" --pieces "$pieces" --size "$size" $stars --seed 1 --out pictures > printed
+      name="pictures/${pieces}x$size${stars:+-stars}-1"
+      expect_equal "$name, printed" "$(tr -cd '#*' < printed | wc -c | tr -d ' ')" "$stamps"
+      expect_equal "$name, puzzle" "$(count "$name-puzzle.svg" 'ship|star')" "$stamps"
+      expect_equal "$name, key" "$(count "$name-key.svg" 'ship|star')" $((2 * stamps))
+      if [ -n "$stars" ]; then
+        expect_equal "$name, stars" "$(count "$name-puzzle.svg" star)" "$pieces"
+      fi
+    done
+  done
+done
+
+# A browser shows nothing of an SVG file that isn't well-formed XML.
+python3 -c 'import sys, xml.dom.minidom as dom; [dom.parse(f) for f in sys.argv[1:]]' pictures/*.svg
