@@ -6,6 +6,8 @@
 - **What is a single straight tear when there are three or four pieces?** It's taken to mean that
   all of the tearing lies along one line, which may cross gaps in a ragged sheet and so leave more
   than two pieces.
+- **How large is a piece?** The spec doesn't say. It's 4 to 16 stamps, since smaller pieces are no
+  puzzle, and the search for rivals takes about three times as long for each stamp that's added.
 
 ## Rules that must always hold
 1. The pieces in the key use every stamp of the sheet, and none twice.
@@ -15,3 +17,12 @@
 5. Stars appear only if the sheet needs them, and then each piece has exactly one.
 6. No sheet can be solved with a single straight tear.
 7. The puzzle doesn't give its answer away.
+
+## Other rules
+- A sheet has no holes and no symmetry, and its pieces aren't rectangles.
+- At least one piece is turned or flipped, compared with the others.
+- No piece or group of pieces in the answer comes off with one straight tear.
+- There's one kind of special stamp. A sheet whose rivals can't all be removed by it is passed over.
+- The stars needn't be at matching places in their pieces, and the puzzle says so.
+- Two divisions are different if they group the stamps differently, even if their shape is the same.
+- `--out` makes its folder if that's missing, and replaces pictures that have the same sheet number.
