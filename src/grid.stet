@@ -76,7 +76,12 @@ pub fn bounds(shape: [Cell]) -> Bounds {
   Bounds { left: low.x, top: low.y, width: high.x - low.x + 1, height: high.y - low.y + 1 }
 }
 
-pub fn in_reading_order(shape: [Cell]) -> List<Cell> { shape.sorted_by(cell => (cell.y, cell.x)) }
+pub fn in_reading_order(shape: [Cell]) -> List<Cell> {
+  claim is_permutation(result, shape)
+  claim if shape.all_distinct(cell => cell) { rules.is_in_reading_order(result) }
+
+  shape.sorted_by(cell => (cell.y, cell.x))
+}
 
 // Returns the motion with this pose that leaves a shape against both axes.
 pub fn to_corner(shape: [Cell], pose: Pose) -> Motion {

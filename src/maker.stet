@@ -30,6 +30,7 @@ pub fn make(recipe: Recipe) -> Puzzle {
       match rejection {
         :straight_tear | :rivals_remain => continue
         :not_an_equal_division => panic("copies of a grown shape have to divide their sheet")
+        :falls_apart => panic("each copy has to be put beside the others")
       }
     }
 

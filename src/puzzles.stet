@@ -2,6 +2,7 @@
 import random
 import ./divisions { Division, Piece }
 import ./grid { Cell }
+import ./proofs/counting
 import ./rules
 import ./stars
 import ./tears
@@ -14,6 +15,9 @@ pub type Puzzle {
   pub readonly answer: Division,
   pub readonly rival_count: Size,  // how many other equal divisions the stars remove
 }
+  claim rules.holds_together(@question.sheet)
+  claim rules.is_in_reading_order(@question.sheet) and rules.is_in_reading_order(@question.stars)
+  claim every star in @question.stars { @question.sheet.has(star) }
   claim @answer.size == @question.piece_count
   claim rules.uses_every_stamp_once(@question.sheet, @answer)
   claim every piece in @answer { rules.holds_together(piece) }
@@ -21,7 +25,7 @@ pub type Puzzle {
   claim @question.stars.is_empty() or rules.one_star_each(@question.stars, @answer)
   claim not rules.is_straight_tear(@answer)
 
-pub type Rejection = not_an_equal_division | straight_tear | rivals_remain
+pub type Rejection = not_an_equal_division | falls_apart | straight_tear | rivals_remain
 
 // Makes the puzzle whose sheet is these pieces put together, and whose only answer is to part them
 // again.
@@ -48,8 +52,9 @@ pub fn from_pieces(pieces: [Piece], edit rng: random.Rng) -> Puzzle {
   }
 
   answer = pieces.map(piece => grid.in_reading_order(piece)).sorted_by(piece => first_stamp(piece))
-  sheet = grid.in_reading_order(answer.join([]))
+  sheet = grid.in_reading_order(answer.flat_map(piece => piece))
   if not is_equal_division(sheet, answer) { fail Rejection.not_an_equal_division }
+  if not grid.is_connected(sheet) { fail Rejection.falls_apart }
 
   all = divisions.find_all(sheet, answer.size)
   if all.any(division => tears.is_one_straight_tear(division)) { fail Rejection.straight_tear }
@@ -64,6 +69,8 @@ pub fn from_pieces(pieces: [Piece], edit rng: random.Rng) -> Puzzle {
     panic("the search has to find the answer, and the stars have to leave no other")
   }
 
+  proof counting.joined_pieces_have_no_repeats(sheet, answer)
+  proof if not starred.is_empty() { counting.stars_have_no_repeats(starred, answer) }
   Puzzle {
     question: Question { sheet, piece_count: answer.size, stars: starred },
     answer,

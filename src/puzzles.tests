@@ -40,3 +40,9 @@ test "pieces that differ, fall apart or overlap are rejected" {
   var rng = random.new(1)
   expect from_pieces([cells_of("##."), cells_of(".##")], edit rng) fails :not_an_equal_division
 }
+
+test "a sheet that's already in two parts is rejected" {
+  expect puzzle_of(
+    each("A.....C../AAB...CC./ABBB..C..", "A..../AAB../ABBB./....C/...CC/....C")
+  ) fails :falls_apart
+}

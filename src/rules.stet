@@ -14,6 +14,15 @@ pub spec fn same_cells(a: [Cell], b: [Cell]) -> Bool {
   (every cell in a { b.has(cell) }) and every cell in b { a.has(cell) }
 }
 
+pub spec fn is_read_before(a: Cell, b: Cell) -> Bool { a.y < b.y or (a.y == b.y and a.x < b.x) }
+
+// A set of cells has only one such list, so its order can't say anything about them.
+pub spec fn is_in_reading_order(cells: [Cell]) -> Bool {
+  every j in 0..cells.size {
+    every i in 0..j { is_read_before(cells[i], cells[j]) }
+  }
+}
+
 pub spec fn share_a_side(a: Cell, b: Cell) -> Bool { (a.x - b.x).abs() + (a.y - b.y).abs() == 1 }
 
 // Each stamp after the first is attached to an earlier one.

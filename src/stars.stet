@@ -14,6 +14,16 @@ pub fn allow(stars: [Cell], pieces: [Piece]) -> Bool {
 // Returns a star for each piece of the answer, placed so that every rival breaks the rule. Returns
 // none if no placing does that.
 pub fn choose(answer: [Piece], rivals: [Division], edit rng: random.Rng) -> List<Cell>? {
+  claim if result is some(chosen) {
+    every star in chosen {
+      any piece in answer { piece.has(star) }
+    }
+  }
+
+  claim if result is some(chosen) and chosen.all_distinct(star => star) {
+    rules.is_in_reading_order(chosen)
+  }
+
   // Otherwise the stars would tend to mark the top left corners of the pieces.
   var candidates = copy answer
   for edit piece in candidates { rng.shuffle(edit piece) }
@@ -24,6 +34,12 @@ pub fn choose(answer: [Piece], rivals: [Division], edit rng: random.Rng) -> List
 
 // Tries each way of adding a star for the pieces that don't have one yet.
 fn complete(stars: [Cell], pieces: [Piece], rivals: [Division]) -> List<Cell>? {
+  claim if result is some(chosen) {
+    every star in chosen {
+      stars.has(star) or any piece in pieces { piece.has(star) }
+    }
+  }
+
   if stars.size == pieces.size {
     return if rivals.any(rival => allow(stars, rival)) { none } else { stars }
   }
