@@ -3,6 +3,8 @@
 // One piece has to hold the sheet's first stamp. The search grows that piece a stamp at a time, in
 // every possible way, and follows each copy of it that still fits on the rest of the sheet. When
 // the piece is complete, it looks for copies that cover the rest exactly.
+part proofs/cover
+
 import ./grid { Cell, Motion, Pose }
 
 pub type Piece = List<Cell>
@@ -118,13 +120,35 @@ fn Search.extend_images(self, images: [Image], stamp: Int, piece: Stamps) -> Lis
 
 // Finds each way to cover the remaining stamps exactly, with pieces in these places.
 fn cover(remaining: Stamps, places: [Stamps], pieces: [Stamps], edit found: List<List<Stamps>>) {
+  claim every target: [Stamps] {
+    if is_found(target, old found) or can_finish(target, remaining, places, pieces) {
+      is_found(target, found)
+    }
+  }
+
   if remaining == 0 {
     found.push(pieces)
     return
   }
 
   first = only(remaining.trailing_zeros())
-  for place in places {
+  prove every target: [Stamps] {
+    if can_finish(target, remaining, places, pieces) {
+      any place in places { can_finish_with(place, target, remaining, places, pieces) }
+    }
+  } by {
+    some_place_comes_next(target, remaining, places, pieces)
+  }
+
+  for at, place in places {
+    invariant every target: [Stamps] {
+      if is_found(target, old found) or any i in 0..at {
+        can_finish_with(places[i], target, remaining, places, pieces)
+      } {
+        is_found(target, found)
+      }
+    }
+
     if (place & first) != 0 and (place & ~remaining) == 0 {
       cover(remaining & ~place, places, pieces + [place], edit found)
     }
