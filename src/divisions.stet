@@ -3,7 +3,7 @@
 // One piece has to hold the sheet's first stamp. The search grows that piece a stamp at a time, in
 // every possible way, and follows each copy of it that still fits on the rest of the sheet. When
 // the piece is complete, it looks for copies that cover the rest exactly.
-part proofs/cover
+part proofs/cover, proofs/growth
 
 import ./grid { Cell, Motion, Pose }
 
@@ -84,22 +84,46 @@ fn Search.grow(
   images: [Image],
   edit found: List<List<Stamps>>,
 ) {
+  spec call = Growth { search: self, stamp, piece, beside, tried, images }
+  claim every target: [Stamps] {
+    if is_found(target, old found) { is_found(target, found) }
+  }
+
+  claim every target: [Stamps], first: Stamps {
+    if call.leads_to(target, first) { is_found(target, found) }
+  }
+
   grown = piece | only(stamp)
   fitting = @extend_images(images, stamp, grown)
+  proof enough_images_fit(call, fitting)
   if fitting.size < @piece_count - 1 { return }
 
   if grown.count_ones() == @piece_size {
     // A symmetrical piece reaches the same place by several motions.
     var places = fitting.map(image => image.stamps).sorted()
     places.dedup()
+    proof cover_can_finish(call, fitting, places)
     cover(@whole_sheet & ~grown, places, [grown], edit found)
     return
   }
 
   around = beside | @neighbors[stamp]
+  proof unfinished_piece_can_grow(call, around)
   var left_out = tried | grown
   while (around & ~left_out) != 0 {
+    invariant every target: [Stamps] {
+      if is_found(target, old found) { is_found(target, found) }
+    }
+
+    // No stamp of the target's first piece is left out until the target has been found.
+    invariant every target: [Stamps], first: Stamps {
+      if call.leads_to(target, first) {
+        is_found(target, found) or is_within(left_out & first, grown)
+      }
+    }
+
     next = (around & ~left_out).trailing_zeros()
+    proof next_call_leads_on(call, next, around, left_out, fitting)
     @grow(next, grown, around, left_out, fitting, edit found)
     left_out |= only(next)
   }
@@ -107,6 +131,8 @@ fn Search.grow(
 
 // Adds the new stamp to each image, and keeps those that stay on the sheet and clear of the piece.
 fn Search.extend_images(self, images: [Image], stamp: Int, piece: Stamps) -> List<Image> {
+  claim @extends(result, images, stamp, piece)
+
   var fitting = List<Image>()
   fitting.reserve(images.size)
   for image in images {
