@@ -6,6 +6,7 @@
 part proofs/cover, proofs/growth
 
 import ./grid { Cell, Motion, Pose }
+import ./proofs/geometry
 
 pub type Piece = List<Cell>
 pub type Division = List<Piece>
