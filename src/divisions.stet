@@ -3,10 +3,12 @@
 // One piece has to hold the sheet's first stamp. The search grows that piece a stamp at a time, in
 // every possible way, and follows each copy of it that still fits on the rest of the sheet. When
 // the piece is complete, it looks for copies that cover the rest exactly.
-part proofs/cover, proofs/growth
+part proofs/cover, proofs/growth, proofs/targets
 
 import ./grid { Cell, Motion, Pose }
+import ./proofs/counting
 import ./proofs/geometry
+import ./rules
 
 pub type Piece = List<Cell>
 pub type Division = List<Piece>
@@ -31,19 +33,33 @@ type Search {
 // Returns each division once. Its pieces, and their stamps, keep the order of the sheet.
 pub fn find_all(sheet: [Cell], piece_count: Int) -> List<Division> {
   require 1 <= sheet.size <= max_stamps, piece_count >= 2
+  proved require sheet.all_distinct(cell => cell)
 
+  // No division is missed.
+  claim every pieces: [Piece] {
+    if pieces.size == piece_count and rules.is_equal_division(sheet, pieces) {
+      any listed in result { rules.same_division(listed, pieces) }
+    }
+  }
+
+  proof only_a_multiple_divides(sheet, piece_count)
   if sheet.size % piece_count != 0 { return [] }
 
   search = Search.new(sheet, piece_count)
   images = List.filled_by(search.landings.size, motion => Image { motion, stamps: 0 })
   var found = List<List<Stamps>>()
+  proof first_call_leads_to_all(search, sheet, images)
   search.grow(0, 0, 0, 0, images, edit found)
-  found.map(pieces => pieces.map(stamps => cells_in(sheet, stamps)))
+  all = found.map(pieces => pieces.map(stamps => cells_in(sheet, stamps)))
+  proof found_targets_are_listed(sheet, found, all)
+  all
 }
 
 fn only(stamp: Int) -> Stamps { u64(1) << stamp }
 
 fn cells_in(sheet: [Cell], stamps: Stamps) -> Piece {
+  claim stands_for(sheet, stamps, result)
+
   var cells = List<Cell>()
   for stamp, cell in sheet {
     if (stamps & only(stamp)) != 0 { cells.push(cell) }
@@ -53,14 +69,30 @@ fn cells_in(sheet: [Cell], stamps: Stamps) -> Piece {
 }
 
 fn Search.new(sheet: [Cell], piece_count: Int) -> Search {
+  proved require 1 <= sheet.size <= max_stamps, piece_count >= 2, sheet.all_distinct(cell => cell)
+  claim result.piece_count == piece_count and result.describes(sheet)
+
   var at = Map<Cell, Stamps>()
-  for stamp, cell in sheet { at[cell] = only(stamp) }
+  for stamp, cell in sheet {
+    invariant is_index_of(at, sheet[..stamp])
+
+    at[cell] = only(stamp)
+  }
 
   var landings = List<List<Stamps>>()
-  for target in sheet[1..] {
-    for pose in Pose.all {
-      motion = Motion.between(sheet[0], target, pose)
-      landings.push(sheet.map(cell => at.get(motion.apply(cell)) else 0))
+  for target in 1..sheet.size {
+    invariant every earlier in 1..target {
+      every pose: Pose { has_landings(landings, sheet, earlier, pose) }
+    }
+
+    for done, pose in Pose.all {
+      invariant every earlier in 1..target {
+        every each: Pose { has_landings(landings, sheet, earlier, each) }
+      }
+
+      invariant every i in 0..done { has_landings(landings, sheet, target, Pose.all[i]) }
+
+      landings.push(landings_for(sheet, at, sheet[target], pose))
     }
   }
 
@@ -68,9 +100,27 @@ fn Search.new(sheet: [Cell], piece_count: Int) -> Search {
     piece_count,
     piece_size: sheet.size / piece_count,
     whole_sheet: u64.max_value() >> (max_stamps - sheet.size),
-    neighbors: sheet.map(cell => cell.neighbors().filter_map(next => at.get(next)).sum()),
+    neighbors: sheet.map(cell => stamps_beside(at, cell)),
     landings,
   }
+}
+
+// Returns where each stamp lands, when the first is moved to the target in this pose.
+fn landings_for(sheet: [Cell], at: Map<Cell, Stamps>, target: Cell, pose: Pose) -> List<Stamps> {
+  claim if is_index_of(at, sheet) { are_landings(result, sheet, target, pose) }
+
+  motion = Motion.between(sheet[0], target, pose)
+  sheet.map(cell => at.get(motion.apply(cell)) else 0)
+}
+
+fn stamps_beside(at: Map<Cell, Stamps>, cell: Cell) -> Stamps {
+  claim every next, stamp in at {
+    if rules.share_a_side(cell, next) { is_within(stamp, result) }
+  }
+
+  var beside: Stamps = 0
+  for next in cell.neighbors() { beside |= at.get(next) else 0 }
+  beside
 }
 
 // Adds a stamp to the first piece, and tries every way to finish it. `beside` has the stamps next

@@ -56,6 +56,7 @@ pub fn from_pieces(pieces: [Piece], edit rng: random.Rng) -> Puzzle {
   if not is_equal_division(sheet, answer) { fail Rejection.not_an_equal_division }
   if not grid.is_connected(sheet) { fail Rejection.falls_apart }
 
+  proof counting.joined_pieces_have_no_repeats(sheet, answer)
   all = divisions.find_all(sheet, answer.size)
   if all.any(division => tears.is_one_straight_tear(division)) { fail Rejection.straight_tear }
 
@@ -69,7 +70,6 @@ pub fn from_pieces(pieces: [Piece], edit rng: random.Rng) -> Puzzle {
     panic("the search has to find the answer, and the stars have to leave no other")
   }
 
-  proof counting.joined_pieces_have_no_repeats(sheet, answer)
   proof if not starred.is_empty() { counting.stars_have_no_repeats(starred, answer) }
   Puzzle {
     question: Question { sheet, piece_count: answer.size, stars: starred },

@@ -53,6 +53,22 @@ pub spec fn same_shape(a: [Cell], b: [Cell]) -> Bool {
   any moved: [Cell] { moves_rigidly(a, moved) and same_cells(moved, b) }
 }
 
+// These are the printed conditions, apart from the number of pieces and the stars.
+pub spec fn is_equal_division(sheet: [Cell], pieces: [List<Cell>]) -> Bool {
+  uses_every_stamp_once(sheet, pieces)
+    and every piece in pieces { holds_together(piece) and same_shape(pieces[0], piece) }
+}
+
+// The two group the stamps in the same way, in whatever order they list them.
+pub spec fn same_division(a: [List<Cell>], b: [List<Cell>]) -> Bool {
+  (every piece in a {
+    any other in b { same_cells(piece, other) }
+  })
+    and every other in b {
+      any piece in a { same_cells(piece, other) }
+    }
+}
+
 pub spec fn one_star_each(stars: [Cell], pieces: [List<Cell>]) -> Bool {
   every piece in pieces { stars.count(star => piece.has(star)) == 1 }
 }

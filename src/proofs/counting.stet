@@ -1,6 +1,7 @@
 // What follows from a division's using each stamp once.
 import ../grid { Cell }
 import ../rules
+import ./geometry
 
 proof fn counts_add_up(pieces: [List<Cell>], cell: Cell) {
   claim pieces.flat_map(piece => piece).count_of(cell)
@@ -13,8 +14,7 @@ proof fn single_items_are_distinct(cells: [Cell]) {
 }
 
 pub proof fn joined_pieces_have_no_repeats(sheet: [Cell], pieces: [List<Cell>]) {
-  require rules.uses_every_stamp_once(sheet, pieces),
-    is_permutation(sheet, pieces.flat_map(piece => piece))
+  require rules.uses_every_stamp_once(sheet, pieces)
   claim pieces.flat_map(piece => piece).all_distinct(cell => cell)
 
   prove every cell in pieces.flat_map(piece => piece) {
@@ -41,4 +41,80 @@ pub proof fn stars_have_no_repeats(stars: [Cell], pieces: [List<Cell>]) {
   }
 
   single_items_are_distinct(stars)
+}
+
+pub proof fn stamp_has_one_piece(sheet: [Cell], pieces: [List<Cell>], cell: Cell) {
+  require rules.uses_every_stamp_once(sheet, pieces), sheet.has(cell)
+  claim any piece in pieces { piece.has(cell) }
+  claim every piece in pieces { piece.count_of(cell) <= 1 }
+  claim every i in 0..pieces.size {
+    every j in 0..i { not (pieces[i].has(cell) and pieces[j].has(cell)) }
+  }
+}
+
+proof fn piece_has_no_repeats(sheet: [Cell], pieces: [List<Cell>], piece: [Cell]) {
+  require rules.uses_every_stamp_once(sheet, pieces), pieces.has(piece)
+  claim piece.all_distinct(cell => cell)
+
+  prove every cell in piece { piece.count_of(cell) <= 1 } by {
+    stamp_has_one_piece(sheet, pieces, cell)
+  }
+
+  single_items_are_distinct(piece)
+}
+
+proof fn same_cells_are_as_many(a: [Cell], b: [Cell]) {
+  require rules.same_cells(a, b), a.all_distinct(cell => cell), b.all_distinct(cell => cell)
+  claim a.size == b.size
+
+  pigeonhole(a, cell => cell, b)
+  pigeonhole(b, cell => cell, a)
+}
+
+proof fn same_shapes_are_as_large(a: [Cell], b: [Cell]) {
+  require rules.same_shape(a, b), a.all_distinct(cell => cell), b.all_distinct(cell => cell)
+  claim a.size == b.size
+
+  prove every moved: [Cell] {
+    if rules.moves_rigidly(a, moved) and rules.same_cells(moved, b) { a.size == b.size }
+  } by {
+    prove every i in 0..moved.size {
+      every j in 0..i { moved[i] != moved[j] }
+    } by {
+      geometry.only_itself_is_at_no_distance(a[i], a[j])
+      geometry.only_itself_is_at_no_distance(moved[i], moved[j])
+    }
+
+    same_cells_are_as_many(moved, b)
+  }
+}
+
+proof fn sizes_add_up(pieces: [List<Cell>], size: Int) {
+  require every piece in pieces { piece.size == size }
+  claim pieces.flat_map(piece => piece).size == pieces.size * size
+}
+
+// Each piece of an equal division has an equal share of the sheet's stamps.
+pub proof fn shares_are_equal(sheet: [Cell], pieces: [List<Cell>], piece: [Cell]) {
+  require rules.is_equal_division(sheet, pieces),
+    sheet.all_distinct(cell => cell),
+    pieces.has(piece)
+  claim sheet.size == pieces.size * piece.size
+  claim sheet.count(cell => piece.has(cell)) == piece.size
+
+  piece_has_no_repeats(sheet, pieces, pieces[0])
+  prove every other in pieces { other.size == pieces[0].size } by {
+    piece_has_no_repeats(sheet, pieces, other)
+    same_shapes_are_as_large(pieces[0], other)
+  }
+
+  sizes_add_up(pieces, piece.size)
+
+  joined = pieces.flat_map(each => each)
+  joined_pieces_have_no_repeats(sheet, pieces)
+  prove every cell in sheet { joined.has(cell) } by { stamp_has_one_piece(sheet, pieces, cell) }
+  same_cells_are_as_many(sheet, joined)
+
+  piece_has_no_repeats(sheet, pieces, piece)
+  same_cells_are_as_many(sheet.filter(cell => piece.has(cell)), piece)
 }
