@@ -3,6 +3,7 @@ import random
 import ./divisions { Division, Piece }
 import ./grid { Cell }
 import ./proofs/counting
+import ./proofs/grouping
 import ./rules
 import ./stars
 import ./tears
@@ -18,32 +19,31 @@ pub type Puzzle {
   claim rules.holds_together(@question.sheet)
   claim rules.is_in_reading_order(@question.sheet) and rules.is_in_reading_order(@question.stars)
   claim every star in @question.stars { @question.sheet.has(star) }
-  claim @answer.size == @question.piece_count
-  claim rules.uses_every_stamp_once(@question.sheet, @answer)
-  claim every piece in @answer { rules.holds_together(piece) }
-  claim every piece in @answer { rules.same_shape(@answer[0], piece) }
-  claim @question.stars.is_empty() or rules.one_star_each(@question.stars, @answer)
-  claim not rules.is_straight_tear(@answer)
+
+  // The answer meets the printed conditions, and there's no other way to meet them.
+  claim @question.is_solved_by(@answer)
+  claim every pieces: [Piece] {
+    if @question.is_solved_by(pieces) { rules.same_division(@answer, pieces) }
+  }
+
+  // No straight tear divides the sheet equally, even one that the stars rule out.
+  claim every pieces: [Piece] {
+    if @question.is_divided_by(pieces) { not rules.is_straight_tear(pieces) }
+  }
+
+pub spec fn Question.is_divided_by(self, pieces: [Piece]) -> Bool {
+  pieces.size == @piece_count and rules.is_equal_division(@sheet, pieces)
+}
+
+pub spec fn Question.is_solved_by(self, pieces: [Piece]) -> Bool {
+  @is_divided_by(pieces) and (@stars.is_empty() or rules.one_star_each(@stars, pieces))
+}
 
 pub type Rejection = not_an_equal_division | falls_apart | straight_tear | rivals_remain
 
 // Makes the puzzle whose sheet is these pieces put together, and whose only answer is to part them
 // again.
 pub fn from_pieces(pieces: [Piece], edit rng: random.Rng) -> Puzzle {
-  claim if succeeds {
-    every found in divisions.find_all(result.question.sheet, result.question.piece_count) {
-      not rules.is_straight_tear(found)
-    }
-  }
-
-  // Of the divisions that the search finds, only the answer meets the printed conditions.
-  claim if succeeds {
-    every found in divisions.find_all(result.question.sheet, result.question.piece_count) {
-      (result.question.stars.is_empty() or rules.one_star_each(result.question.stars, found))
-        == (found == result.answer)
-    }
-  }
-
   // There are no stars unless the sheet needs them.
   claim if succeeds and not result.question.stars.is_empty() {
     any found in divisions.find_all(result.question.sheet, result.question.piece_count) {
@@ -71,6 +71,7 @@ pub fn from_pieces(pieces: [Piece], edit rng: random.Rng) -> Puzzle {
   }
 
   proof if not starred.is_empty() { counting.stars_have_no_repeats(starred, answer) }
+  proof grouping.order_of_listing_is_ignored(starred)
   Puzzle {
     question: Question { sheet, piece_count: answer.size, stars: starred },
     answer,
@@ -82,14 +83,7 @@ fn first_stamp(piece: [Cell]) -> (Int, Int) { (piece[0].y, piece[0].x) }
 
 // Whether the pieces are connected, have one shape, and use each stamp of the sheet once.
 fn is_equal_division(sheet: [Cell], pieces: [Piece]) -> Bool {
-  claim if result { rules.uses_every_stamp_once(sheet, pieces) }
-  claim if result {
-    every piece in pieces { rules.holds_together(piece) }
-  }
-
-  claim if result {
-    every piece in pieces { rules.same_shape(pieces[0], piece) }
-  }
+  claim if result { rules.is_equal_division(sheet, pieces) }
 
   sheet.all(cell => pieces.sum(piece => piece.count(stamp => stamp == cell)) == 1)
     and pieces.all(piece => piece.all(cell => sheet.has(cell)))
