@@ -26,6 +26,12 @@ pub type Puzzle {
     if @question.is_solved_by(pieces) { rules.same_division(@answer, pieces) }
   }
 
+  // There are no stars unless they rule out some equal division, and the key says when they do.
+  claim @question.stars.is_empty() or any pieces: [Piece] {
+    @question.is_divided_by(pieces) and not @question.is_solved_by(pieces)
+  }
+  claim @question.stars.size == if @rival_count == 0 { 0 } else { @question.piece_count }
+
   // No straight tear divides the sheet equally, even one that the stars rule out.
   claim every pieces: [Piece] {
     if @question.is_divided_by(pieces) { not rules.is_straight_tear(pieces) }
@@ -44,13 +50,6 @@ pub type Rejection = not_an_equal_division | falls_apart | straight_tear | rival
 // Makes the puzzle whose sheet is these pieces put together, and whose only answer is to part them
 // again.
 pub fn from_pieces(pieces: [Piece], edit rng: random.Rng) -> Puzzle {
-  // There are no stars unless the sheet needs them.
-  claim if succeeds and not result.question.stars.is_empty() {
-    any found in divisions.find_all(result.question.sheet, result.question.piece_count) {
-      found != result.answer
-    }
-  }
-
   answer = pieces.map(piece => grid.in_reading_order(piece)).sorted_by(piece => first_stamp(piece))
   sheet = grid.in_reading_order(answer.flat_map(piece => piece))
   if not is_equal_division(sheet, answer) { fail Rejection.not_an_equal_division }
@@ -68,6 +67,10 @@ pub fn from_pieces(pieces: [Piece], edit rng: random.Rng) -> Puzzle {
 
   if all.filter(division => stars.allow(starred, division)) != [answer] {
     panic("the search has to find the answer, and the stars have to leave no other")
+  }
+
+  if not rivals.all(rival => rival.size == answer.size and is_equal_division(sheet, rival)) {
+    panic("the search has to find only equal divisions")
   }
 
   proof if not starred.is_empty() { counting.stars_have_no_repeats(starred, answer) }

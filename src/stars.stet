@@ -20,6 +20,7 @@ pub fn choose(answer: [Piece], rivals: [Division], edit rng: random.Rng) -> List
     }
   }
 
+  claim if result is some(chosen) { chosen.size == answer.size }
   claim if result is some(chosen) and chosen.all_distinct(star => star) {
     rules.is_in_reading_order(chosen)
   }
@@ -39,6 +40,8 @@ fn complete(stars: [Cell], pieces: [Piece], rivals: [Division]) -> List<Cell>? {
       stars.has(star) or any piece in pieces { piece.has(star) }
     }
   }
+
+  claim if result is some(chosen) { chosen.size == pieces.size }
 
   if stars.size == pieces.size {
     return if rivals.any(rival => allow(stars, rival)) { none } else { stars }
