@@ -1,3 +1,4 @@
+import ./large_model
 import ./model
 import ./sketch { cells_of, pieces_of }
 
@@ -30,6 +31,7 @@ fn expect_same_as_model(sheet: [Cell], piece_count: Int) {
   found = find_all(sheet, piece_count)
   expect Set.of(found) == model.equal_divisions(sheet, piece_count)
   expect Set.of(found).size == found.size
+  expect large_model.equal_divisions(sheet, piece_count) == Set.of(found)
 }
 
 test "every sheet that fits in 4 by 3 agrees with the model" {
@@ -45,4 +47,29 @@ test "larger sheets with many divisions agree with the model" {
   expect_same_as_model(rectangle(6, 3), 3)
   expect_same_as_model(rectangle(6, 4), 4)
   expect_same_as_model(cells_of("###.../###.../###.../######/######/######"), 3)
+}
+
+// The counts come from a third solver, which was written in another language.
+test "ragged sheets of 45 to 64 stamps have all their divisions counted" {
+  set_time_limit(120s)
+  (sketch, piece_count, count) = each(
+    (".....#/...#####/..###.###/..###.###/..###.###/..######/######/#..###/...###/...#.#", 3, 2),
+    ("..#/.####/.####/.####/#######/.########/.########/.########/...####", 3, 2),
+    ("..######/.########/##########/##########/.########/..######", 3, 0),
+    ("######/.######/..######/...######/....######/.....######/......######/.......######", 4, 28),
+    (
+      "....#/######/#######/#######/.#######/..#######/...#######/...#######/....######/.....#",
+      4,
+      85,
+    ),
+    (
+      ".....#/.....#/...###/#######/#########/.########/..###.###/..########/..#########/"
+        + "....#######/.....###/.....#/.....#",
+      4,
+      57,
+    ),
+  )
+  found = find_all(cells_of(sketch), piece_count)
+  expect found.size == count
+  expect Set.of(found) == large_model.equal_divisions(cells_of(sketch), piece_count)
 }

@@ -1,6 +1,19 @@
 import ./divisions
+import ./large_model
 import ./model
 import ./sketch { cells_of, pieces_of }
+
+// `all` has every equal division of the puzzle's sheet.
+fn expect_only_answer(recipe: Recipe, puzzle: Puzzle, all: [Division]) {
+  question = puzzle.question
+  expect question.piece_count == recipe.piece_count
+  expect question.sheet.size == recipe.piece_count * recipe.piece_size
+  expect model.with_one_star_each(all, question.stars) == [puzzle.answer]
+  expect not all.any(pieces => model.is_straight(pieces))
+  expect puzzle.rival_count == all.size - 1
+  expect question.stars.size == if all.size == 1 { 0 } else { recipe.piece_count }
+  expect not recipe.needs_stars or all.size > 1
+}
 
 // The model is too slow for larger pieces.
 type SmallSize = Int where 4 <= it <= 7
@@ -12,16 +25,25 @@ test "the model finds the key's answer and no other" (
   seed: u64,
 ) {
   set_time_limit(120s)
-  puzzle = make(Recipe { piece_count, piece_size, needs_stars, seed })
-  question = puzzle.question
-  expect question.piece_count == piece_count and question.sheet.size == piece_count * piece_size
+  recipe = Recipe { piece_count, piece_size, needs_stars, seed }
+  puzzle = make(recipe)
+  all = model.equal_divisions(puzzle.question.sheet, piece_count)
+  expect_only_answer(recipe, puzzle, all.keys())
+  expect large_model.equal_divisions(puzzle.question.sheet, piece_count) == all
+}
 
-  all = model.equal_divisions(question.sheet, piece_count).keys()
-  expect model.with_one_star_each(all, question.stars) == [puzzle.answer]
-  expect not all.any(pieces => model.is_straight(pieces))
-  expect puzzle.rival_count == all.size - 1
-  expect question.stars.size == if all.size == 1 { 0 } else { piece_count }
-  expect not needs_stars or all.size > 1
+test "the large model finds the key's answer and no other, at every size" {
+  set_time_limit(120s)
+  recipe = Recipe {
+    piece_count: each(2..5),
+    piece_size: each(4..17),
+    needs_stars: each(false, true),
+    seed: 1,
+  }
+
+  puzzle = make(recipe)
+  all = large_model.equal_divisions(puzzle.question.sheet, recipe.piece_count)
+  expect_only_answer(recipe, puzzle, all.keys())
 }
 
 // Each pose makes the search start from another stamp, and so take another route.
