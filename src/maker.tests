@@ -4,7 +4,7 @@ import ./model
 import ./sketch { cells_of, pieces_of }
 
 // `all` has every equal division of the puzzle's sheet.
-fn expect_only_answer(recipe: Recipe, puzzle: Puzzle, all: [Division]) {
+fn expect_good_puzzle(recipe: Recipe, puzzle: Puzzle, all: [Division]) {
   question = puzzle.question
   expect question.piece_count == recipe.piece_count
   expect question.sheet.size == recipe.piece_count * recipe.piece_size
@@ -13,6 +13,7 @@ fn expect_only_answer(recipe: Recipe, puzzle: Puzzle, all: [Division]) {
   expect puzzle.rival_count == all.size - 1
   expect question.stars.size == if all.size == 1 { 0 } else { recipe.piece_count }
   expect not recipe.needs_stars or all.size > 1
+  expect model.flaws(puzzle.answer) == []
 }
 
 // The model is too slow for larger pieces.
@@ -28,7 +29,7 @@ test "the model finds the key's answer and no other" (
   recipe = Recipe { piece_count, piece_size, needs_stars, seed }
   puzzle = make(recipe)
   all = model.equal_divisions(puzzle.question.sheet, piece_count)
-  expect_only_answer(recipe, puzzle, all.keys())
+  expect_good_puzzle(recipe, puzzle, all.keys())
   expect large_model.equal_divisions(puzzle.question.sheet, piece_count) == all
 }
 
@@ -43,7 +44,7 @@ test "the large model finds the key's answer and no other, at every size" {
 
   puzzle = make(recipe)
   all = large_model.equal_divisions(puzzle.question.sheet, recipe.piece_count)
-  expect_only_answer(recipe, puzzle, all.keys())
+  expect_good_puzzle(recipe, puzzle, all.keys())
 }
 
 // Each pose makes the search start from another stamp, and so take another route.
@@ -72,6 +73,37 @@ test "dull sheets are passed over" {
   expect is_dull(pieces_of("AAAB/ABBB"))                 // The sheet is symmetrical.
   expect is_dull(pieces_of("AAAB/A..B/CCBB/.C../.C.."))  // The sheet has a hole.
   expect is_dull(pieces_of("A.../AAB./ABBB/.CCC/..C."))  // C comes off with a straight tear.
+}
+
+// Small pieces have flaws most often, so this is where a missing check would show.
+test "no puzzle has a hole, a symmetry, rectangles, no turned piece or a straight first tear" {
+  set_time_limit(120s)
+  piece_count = each(2..5)
+  piece_size = each(4..10)
+  for seed in 0..100 {
+    puzzle = make(Recipe { piece_count, piece_size, needs_stars: false, seed: u64(seed) })
+    expect model.flaws(puzzle.answer) == []
+  }
+}
+
+test "a fitted sheet is dull just if the model finds a flaw in it" {
+  set_time_limit(120s)
+  var rng = random.new(1), lone_flaws = Set<model.Flaw>()
+  for piece_count in 2..=4 {
+    for piece_size in 4..=16 {
+      for _ in 0..60 {
+        pieces = fit_copies(grow_shape(piece_size, edit rng), piece_count, edit rng)
+        flaws = model.flaws(pieces)
+        expect is_dull(pieces) == not flaws.is_empty()
+        expect is_rectangle(pieces[0]) == flaws.has(:rectangle)
+        if flaws is [flaw] { lone_flaws.add(flaw) }
+      }
+    }
+  }
+
+  // Each check has been the only one to catch some sheet. Rectangles are the exception, since so
+  // few of them either come apart along a straight line or close around a hole.
+  expect lone_flaws == Set.of(model.Flaw.all.filter(flaw => flaw != :rectangle))
 }
 
 test "a hole is a gap that can't be reached from outside by sides" {

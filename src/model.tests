@@ -6,20 +6,32 @@ pub fn touches(a: Cell, b: Cell) -> Bool { (a.x - b.x).abs() + (a.y - b.y).abs()
 
 pub fn ordered(cells: [Cell]) -> List<Cell> { cells.sorted_by(cell => (cell.y, cell.x)) }
 
-// Returns a value that two shapes share just if one can be turned or flipped to match the other.
-pub fn shape_of(cells: [Cell]) -> List<(Int, Int)> {
+// Returns a value that two shapes share just if one can be slid onto the other.
+fn outline(points: [(Int, Int)]) -> List<(Int, Int)> {
+  (first_x, first_y) = points.min() else panic("the shape is empty")
+  points.map(((x, y)) => (x - first_x, y - first_y)).sorted()
+}
+
+pub fn is_slid_copy(a: [Cell], b: [Cell]) -> Bool {
+  outline(a.map(cell => (cell.x, cell.y))) == outline(b.map(cell => (cell.x, cell.y)))
+}
+
+// Returns a shape's outline in each of the eight ways that it can lie.
+fn views_of(cells: [Cell]) -> List<List<(Int, Int)>> {
   var points = cells.map(cell => (cell.x, cell.y)), views = List<List<(Int, Int)>>()
   for _ in 0..2 {
     points = points.map(((x, y)) => (y, x))
     for _ in 0..4 {
       points = points.map(((x, y)) => (y, -x))
-      (first_x, first_y) = points.min() else panic("the shape is empty")
-      views.push(points.map(((x, y)) => (x - first_x, y - first_y)).sorted())
+      views.push(outline(points))
     }
   }
 
-  views.sorted()[0]
+  views
 }
+
+// Returns a value that two shapes share just if one can be turned or flipped to match the other.
+pub fn shape_of(cells: [Cell]) -> List<(Int, Int)> { views_of(cells).sorted()[0] }
 
 // Returns every connected piece of this size that has the first of the cells.
 fn first_pieces(cells: [Cell], size: Int) -> List<List<Cell>> {
@@ -80,4 +92,40 @@ pub fn is_straight(pieces: [List<Cell>]) -> Bool {
 
   midpoints.all(point => point.x % 2 != 0 and point.x == midpoints[0].x)
     or midpoints.all(point => point.y % 2 != 0 and point.y == midpoints[0].y)
+}
+
+// Whether one straight tear parts some of the pieces from all of the others.
+fn has_straight_start(pieces: [List<Cell>]) -> Bool {
+  var splits: List<(List<Cell>, List<Cell>)> = [([], [])]
+  for piece in pieces {
+    splits = splits.flat_map(((one, other)) => [(one + piece, other), (one, other + piece)])
+  }
+
+  splits.any(((one, other)) => one.size > 0 and other.size > 0 and is_straight([one, other]))
+}
+
+// This is Euler's formula: for a sheet in one part, corners - sides + stamps is 1 - holes.
+fn has_hole(sheet: [Cell]) -> Bool {
+  var corners = Set<(Int, Int)>(), sides = Set<(Int, Int)>()
+  for Cell { x, y } in sheet {
+    corners.extend([(x, y), (x + 1, y), (x, y + 1), (x + 1, y + 1)])
+    sides.extend([(2 * x - 1, 2 * y), (2 * x + 1, 2 * y), (2 * x, 2 * y - 1), (2 * x, 2 * y + 1)])
+  }
+
+  corners.size - sides.size + sheet.size != 1
+}
+
+pub type Flaw = hole | symmetry | rectangle | no_turn | straight_start
+
+// Returns each thing that makes a sheet of these pieces unfit to print.
+pub fn flaws(pieces: [List<Cell>]) -> List<Flaw> {
+  sheet = pieces.join([])
+  Flaw.all.filter(flaw => match flaw {
+    :hole => has_hole(sheet)
+    :symmetry => Set.of(views_of(sheet)).size < 8
+    :rectangle =>
+      pieces.any(piece => piece.all(a => piece.all(b => piece.has(Cell { x: a.x, y: b.y }))))
+    :no_turn => pieces.all(piece => is_slid_copy(piece, pieces[0]))
+    :straight_start => has_straight_start(pieces)
+  })
 }
