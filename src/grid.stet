@@ -77,7 +77,7 @@ pub fn bounds(shape: [Cell]) -> Bounds {
 }
 
 pub fn in_reading_order(shape: [Cell]) -> List<Cell> {
-  claim is_permutation(result, shape)
+  claim is_permutation(result, shape) and result.size == shape.size
   claim if shape.all_distinct(cell => cell) { rules.is_in_reading_order(result) }
 
   shape.sorted_by(cell => (cell.y, cell.x))

@@ -20,6 +20,10 @@ pub data Recipe { piece_count: PieceCount, piece_size: PieceSize, needs_stars: B
 const snugness = 8.0
 
 pub fn make(recipe: Recipe) -> Puzzle {
+  claim result.question.piece_count == recipe.piece_count
+  claim result.question.sheet.size == recipe.piece_count * recipe.piece_size
+  claim if recipe.needs_stars { not result.question.stars.is_empty() }
+
   var rng = random.new(recipe.seed)
   loop {
     shape = grow_shape(recipe.piece_size, edit rng)
@@ -44,6 +48,8 @@ fn border(shape: [Cell]) -> List<Cell> {
 }
 
 fn grow_shape(size: PieceSize, edit rng: random.Rng) -> Piece {
+  claim result.size == size
+
   var shape: Piece = [Cell { x: 0, y: 0 }]
   while shape.size < size {
     shape.push(rng.choice(border(shape)) else panic("a shape always has a border"))
@@ -54,6 +60,8 @@ fn grow_shape(size: PieceSize, edit rng: random.Rng) -> Piece {
 
 // Returns pieces that make one sheet, which lies against both axes.
 fn fit_copies(shape: [Cell], count: PieceCount, edit rng: random.Rng) -> Division {
+  claim result.size == count and every piece in result { piece.size == shape.size }
+
   var pieces: Division = [shape], sheet = copy shape
   while pieces.size < count {
     places = places_beside(sheet, shape)

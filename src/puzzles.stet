@@ -50,8 +50,14 @@ pub type Rejection = not_an_equal_division | falls_apart | straight_tear | rival
 // Makes the puzzle whose sheet is these pieces put together, and whose only answer is to part them
 // again.
 pub fn from_pieces(pieces: [Piece], edit rng: random.Rng) -> Puzzle {
-  answer = pieces.map(piece => grid.in_reading_order(piece)).sorted_by(piece => first_stamp(piece))
+  claim if succeeds { result.question.piece_count == pieces.size }
+  claim if succeeds {
+    result.question.sheet.size == pieces.sum(piece => piece.size)
+  }
+
+  answer = in_reading_order(pieces)
   sheet = grid.in_reading_order(answer.flat_map(piece => piece))
+  prove sheet.size == answer.sum(piece => piece.size)
   if not is_equal_division(sheet, answer) { fail Rejection.not_an_equal_division }
   if not grid.is_connected(sheet) { fail Rejection.falls_apart }
 
@@ -75,11 +81,24 @@ pub fn from_pieces(pieces: [Piece], edit rng: random.Rng) -> Puzzle {
 
   proof if not starred.is_empty() { counting.stars_have_no_repeats(starred, answer) }
   proof grouping.order_of_listing_is_ignored(starred)
-  Puzzle {
-    question: Question { sheet, piece_count: answer.size, stars: starred },
-    answer,
-    rival_count: rivals.size,
+  question = Question { sheet, piece_count: answer.size, stars: starred }
+
+  // The first rival is the division that shows the need for stars.
+  prove if rivals.first() is some(rival) {
+    question.is_divided_by(rival) and not question.is_solved_by(rival)
   }
+
+  Puzzle { question, answer, rival_count: rivals.size }
+}
+
+fn in_reading_order(pieces: [Piece]) -> Division {
+  claim result.size == pieces.size
+  claim result.sum(piece => piece.size) == pieces.sum(piece => piece.size)
+
+  ordered = pieces.map(piece => grid.in_reading_order(piece))
+  prove every i in 0..pieces.size { ordered[i].size == pieces[i].size }
+  prove ordered.sum(piece => piece.size) == pieces.sum(piece => piece.size)
+  ordered.sorted_by(piece => first_stamp(piece))
 }
 
 fn first_stamp(piece: [Cell]) -> (Int, Int) { (piece[0].y, piece[0].x) }
