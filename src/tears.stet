@@ -15,13 +15,46 @@ fn Perforation.beyond(self) -> Cell {
   }
 }
 
+spec fn Perforation.borders(self, other: Cell) -> Bool {
+  match @side {
+    :left => other.x == @cell.x - 1 and other.y == @cell.y
+    :top => other.x == @cell.x and other.y == @cell.y - 1
+  }
+}
+
+// `torn` has every tear along the left or the top of these cells of the piece.
+spec fn lists_tears(torn: [Perforation], pieces: [Piece], piece: [Cell], cells: [Cell]) -> Bool {
+  every tear: Perforation, other: Cell {
+    if cells.has(tear.cell)
+        and tear.borders(other)
+        and not piece.has(other)
+        and any owner in pieces { owner.has(other) } {
+      torn.has(tear)
+    }
+  }
+}
+
 // Returns the perforations that lie between two different pieces.
 pub fn tears(pieces: [Piece]) -> List<Perforation> {
-  claim every tear in result { rules.are_torn_apart(pieces, tear.cell, tear.beyond()) }
+  claim every tear in result {
+    any other: Cell {
+      tear.borders(other) and rules.are_torn_apart(pieces, tear.cell, other)
+    }
+  }
+
+  // None is left out.
+  claim every tear: Perforation, other: Cell {
+    if tear.borders(other) and rules.are_torn_apart(pieces, tear.cell, other) { result.has(tear) }
+  }
 
   var torn = List<Perforation>()
-  for piece in pieces {
-    for cell in piece {
+  for at, piece in pieces {
+    invariant every earlier in pieces[..at] { lists_tears(torn, pieces, earlier, earlier) }
+
+    for done, cell in piece {
+      invariant every earlier in pieces[..at] { lists_tears(torn, pieces, earlier, earlier) }
+      invariant lists_tears(torn, pieces, piece, piece[..done])
+
       for side in Side.all {
         tear = Perforation { side, cell }
         beyond = tear.beyond()
