@@ -1,30 +1,14 @@
 import random
 import ./grid { Cell }
 import ./maker { PieceCount, Recipe }
+import ./model
 import ./puzzles
+import ./samples
 import ./sketch { pieces_of }
+import ./svg_reader
 
-data Drawn { cell: Cell, is_star: Bool, paper: Text, ink: Text }
-
-fn attribute(element: Str, name: Str) -> Text {
-  (_, some(rest)) = element.cut_text(" {name}=\"") else panic("no {name}")
-  rest.cut('"').0
-}
-
-fn grid_line(element: Str, name: Str) -> Int {
-  (attribute(element, name).to_int() else panic("not a number")) / artwork.side
-}
-
-// Reads back the stamps in each of a page's drawings.
-fn drawings(svg: Str) -> List<List<Drawn>> {
-  svg.split_text("<g transform=").list()[1..].map(group => {
-    group.lines().filter(line => line.starts_with("<use ")).map(line => Drawn {
-      cell: Cell { x: grid_line(line, "x"), y: grid_line(line, "y") },
-      is_star: attribute(line, "xlink:href") == "#star",
-      paper: attribute(line, "fill"),
-      ink: attribute(line, "color"),
-    })
-  })
+fn drawings(svg: Str) -> List<List<svg_reader.Stamp>> {
+  svg_reader.read(svg).drawings.map(drawing => drawing.stamps)
 }
 
 test "the puzzle shows the sheet and its stars, and no hint of the pieces" (
@@ -62,4 +46,65 @@ test "the key marks the tears, and says how the pieces match" {
   svg = key(puzzles.from_pieces(pieces_of("A.../AAB./ABBB"), edit rng), "1")
   expect svg.contains(`d="M120 60v60M60 120v60M60 120h60"`)
   expect svg.contains(">B is A turned left<")
+}
+
+test "the key draws a line between every two stamps of different pieces, and nowhere else" {
+  set_time_limit(120s)
+  solved = samples.each_puzzle()
+  var expected = List<(Cell, Cell)>()
+  for at, piece in solved.answer {
+    for a in piece {
+      for b in solved.answer[..at].join([]).filter(other => model.touches(a, other)) {
+        // These are the two corners that the stamps share.
+        expected.push(
+          (
+            Cell { x: max(a.x, b.x), y: max(a.y, b.y) },
+            Cell { x: min(a.x, b.x) + 1, y: min(a.y, b.y) + 1 },
+          )
+        )
+      }
+    }
+  }
+
+  shown = svg_reader.read(key(solved, "1")).drawings
+  expect Set.of(shown[0].lines) == Set.of(expected) and shown[0].lines.size == expected.size
+  expect shown[1..].all(drawing => drawing.lines.is_empty())
+  expect svg_reader.read(puzzle(solved.question, "1")).drawings[0].lines.is_empty()
+}
+
+// Does what a caption says, as a reader would. Turning right takes the top of a piece to its right.
+fn follow(words: Str, piece: [Cell]) -> List<Cell> {
+  var cells = copy piece
+  for step in words.split_text(", then ") {
+    cells = cells.map(cell => match step {
+      "moved along" => cell
+      "flipped" | "flipped left to right" => Cell { x: -cell.x, y: cell.y }
+      "flipped top to bottom" => Cell { x: cell.x, y: -cell.y }
+      "turned right" => Cell { x: -cell.y, y: cell.x }
+      "turned halfway" => Cell { x: -cell.x, y: -cell.y }
+      "turned left" => Cell { x: cell.y, y: -cell.x }
+      else => panic("a reader can't follow {step}")
+    })
+  }
+
+  cells
+}
+
+test "following a caption turns piece A into the piece that's drawn above it" {
+  set_time_limit(120s)
+  solved = samples.each_puzzle()
+  apart = svg_reader.read(key(solved, "1")).drawings[1..]
+  pieces = apart.map(drawing => drawing.stamps.map(stamp => stamp.cell))
+  expect pieces == solved.answer and apart[0].caption == "A"
+  for at in 1..pieces.size {
+    words = apart[at].caption.strip_prefix("{Char("ABCD"[at])} is A ") else panic("a wrong letter")
+    expect model.is_slid_copy(follow(words, pieces[0]), pieces[at])
+    expect (words == "moved along") == model.is_slid_copy(pieces[0], pieces[at])
+  }
+}
+
+test "the words for each pose say what it does" {
+  pose = each(grid.Pose.all)
+  piece = pieces_of("A./A./AA")[0]
+  expect follow(pose.description, piece) == piece.map(cell => pose.apply(cell))
 }
