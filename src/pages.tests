@@ -4,8 +4,8 @@ import ./maker { PieceCount, Recipe }
 import ./model
 import ./puzzles
 import ./samples
-import ./sketch { pieces_of }
-import ./svg_reader
+import ./sketch { cells_of, pieces_of }
+import ./svg_reader { Area }
 
 fn drawings(svg: Str) -> List<List<svg_reader.Stamp>> {
   svg_reader.read(svg).drawings.map(drawing => drawing.stamps)
@@ -95,9 +95,10 @@ test "following a caption turns piece A into the piece that's drawn above it" {
   solved = samples.each_puzzle()
   apart = svg_reader.read(key(solved, "1")).drawings[1..]
   pieces = apart.map(drawing => drawing.stamps.map(stamp => stamp.cell))
-  expect pieces == solved.answer and apart[0].caption == "A"
+  captions = apart.map(drawing => drawing.caption?.text else panic("no caption"))
+  expect pieces == solved.answer and captions[0] == "A"
   for at in 1..pieces.size {
-    words = apart[at].caption.strip_prefix("{Char("ABCD"[at])} is A ") else panic("a wrong letter")
+    words = captions[at].strip_prefix("{Char("ABCD"[at])} is A ") else panic("a wrong letter")
     expect model.is_slid_copy(follow(words, pieces[0]), pieces[at])
     expect (words == "moved along") == model.is_slid_copy(pieces[0], pieces[at])
   }
@@ -107,4 +108,61 @@ test "the words for each pose say what it does" {
   pose = each(grid.Pose.all)
   piece = pieces_of("A./A./AA")[0]
   expect follow(pose.description, piece) == piece.map(cell => pose.apply(cell))
+}
+
+fn are_apart(areas: [Area]) -> Bool {
+  every i, area in areas { not areas[..i].any(other => other.overlaps(area)) }
+}
+
+// Pieces that were any closer than this could be taken for one.
+const least_gap = 20.0
+
+fn expect_tidy(svg: Str) {
+  picture = svg_reader.read(svg)
+  stamps = picture.drawings.map(drawing => drawing.area().grown(least_gap / 2.0))
+  words = picture.labels.map(label => label.area)
+  expect (picture.mounts + stamps + words).all(area => picture.page.holds(area))
+  expect stamps.all(area => picture.mounts.any(mount => mount.holds(area)))
+  expect words.all(
+    area => picture.mounts.all(mount => mount.holds(area) or not mount.overlaps(area))
+  )
+  expect are_apart(picture.mounts)
+  expect are_apart(stamps + words)
+}
+
+fn expect_tidy_pages(solved: Puzzle) {
+  longest_number = "4x16-stars-{u64.max_value()}"
+  expect_tidy(puzzle(solved.question, longest_number))
+  svg = key(solved, longest_number)
+  expect_tidy(svg)
+
+  // The pieces have one scale, and each has its caption below it, with no other piece between.
+  apart = svg_reader.read(svg).drawings[1..]
+  for drawing in apart {
+    piece = drawing.area()
+    caption = drawing.caption?.area else panic("no caption")
+    expect drawing.scale == apart[0].scale and piece.bottom < caption.top
+    expect ((piece.left + piece.right) - (caption.left + caption.right)).abs() < 1.0
+    with_caption = Area { ..piece, bottom: caption.bottom }
+    expect apart.count(other => other.area().overlaps(with_caption)) == 1
+  }
+}
+
+test "the stamps stay on the page, and the pieces and the words stay apart" {
+  set_time_limit(120s)
+  expect_tidy_pages(samples.each_puzzle())
+}
+
+// The maker prefers compact sheets, so it would seldom offer one like these.
+test "very wide and very tall sheets fit too" {
+  pose = each(grid.Pose.upright, :right)
+
+  // Each piece is a long, shallow step, which fits against the end of the one before.
+  step = cells_of("##############./.............##")
+  pieces = List.filled_by(each(2..5), at => {
+    step.map(cell => pose.apply(Cell { x: cell.x + 14 * at, y: cell.y }))
+  })
+
+  var rng = random.new(1)
+  expect_tidy_pages(puzzles.from_pieces(pieces, edit rng))
 }

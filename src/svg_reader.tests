@@ -4,15 +4,56 @@ import ./grid { Cell }
 
 const stamp_side = 60
 
-pub data Stamp { cell: Cell, is_star: Bool, paper: Text, ink: Text }
+// The average width of a letter, as a share of the font's size. It's an estimate for Georgia, which
+// is the wider of the fonts that a page names.
+const letter_width = 0.46
 
-pub data Drawing {
-  stamps: List<Stamp> = [],
-  lines: List<(Cell, Cell)> = [],  // Each end is the top left corner of a cell.
-  caption: Text = "",              // the text that comes straight after the drawing
+// A rectangle, in the units of the page.
+pub data Area { left: F64, top: F64, right: F64, bottom: F64 }
+
+pub fn Area.grown(self, by: F64) -> Area {
+  Area { left: @left - by, top: @top - by, right: @right + by, bottom: @bottom + by }
 }
 
-pub data Picture { drawings: List<Drawing> = [] }
+pub fn Area.holds(self, inner: Area) -> Bool {
+  @left <= inner.left < inner.right <= @right and @top <= inner.top < inner.bottom <= @bottom
+}
+
+pub fn Area.overlaps(self, other: Area) -> Bool {
+  @left < other.right and other.left < @right and @top < other.bottom and other.top < @bottom
+}
+
+pub data Stamp { cell: Cell, is_star: Bool, paper: Text, ink: Text }
+
+pub data Label { text: Text, area: Area }
+
+pub data Drawing {
+  scale: F64,
+  origin: (F64, F64),  // where the drawing's (0, 0) is on the page
+  stamps: List<Stamp> = [],
+  lines: List<(Cell, Cell)> = [],  // Each end is the top left corner of a cell.
+  caption: Label? = none,          // the text that comes straight after the drawing
+}
+
+// Returns the part of the page that the stamps cover.
+pub fn Drawing.area(self) -> Area {
+  xs = @stamps.map(stamp => stamp.cell.x).sorted()
+  ys = @stamps.map(stamp => stamp.cell.y).sorted()
+  side = F64(stamp_side) * @scale
+  Area {
+    left: @origin.0 + F64(xs[0]) * side,
+    top: @origin.1 + F64(ys[0]) * side,
+    right: @origin.0 + F64(xs[xs.size - 1] + 1) * side,
+    bottom: @origin.1 + F64(ys[ys.size - 1] + 1) * side,
+  }
+}
+
+pub data Picture {
+  page: Area,
+  mounts: List<Area> = [],
+  drawings: List<Drawing> = [],
+  labels: List<Label> = [],
+}
 
 fn attribute(element: Str, name: Str) -> Text {
   (_, some(rest)) = element.cut_text(" {name}=\"") else panic("no {name}")
@@ -47,25 +88,74 @@ fn read_lines(path: Str) -> List<(Cell, Cell)> {
   })
 }
 
-fn content(element: Str) -> Text { (element.cut('>').1 else panic("no content")).cut('<').0 }
+fn number(digits: Str) -> F64 { digits.to_float() else panic("not a number") }
+
+fn read_group(element: Str) -> Drawing {
+  ["translate", x, y, "scale", factor, "translate", dx, dy] = attribute(element, "transform")
+      .split_in(ascii_set(" ()"))
+      .filter(word => word != "")
+    else panic("an unknown transform")
+  scale = number(factor)
+  Drawing { scale, origin: (number(x) + scale * number(dx), number(y) + scale * number(dy)) }
+}
+
+fn read_mount(element: Str) -> Area {
+  left = number(attribute(element, "x"))
+  top = number(attribute(element, "y"))
+  right = left + number(attribute(element, "width"))
+  Area { left, top, right, bottom: top + number(attribute(element, "height")) }
+}
+
+// Every text is centered on its x.
+fn read_label(element: Str) -> Label {
+  text = (element.cut('>').1 else panic("no text")).cut('<').0
+  x = number(attribute(element, "x"))
+  baseline = number(attribute(element, "y"))
+  size = number(attribute(element, "font-size"))
+  half = F64(text.size) * size * letter_width / 2.0
+  Label {
+    text,
+    area: Area {
+      left: x - half,
+      top: baseline - 0.8 * size,
+      right: x + half,
+      bottom: baseline + 0.25 * size,
+    },
+  }
+}
+
+fn read_page(head: Str) -> Area {
+  width = attribute(head, "width")
+  height = attribute(head, "height")
+  if attribute(head, "viewBox") != "0 0 {width} {height}" { panic("the view isn't the page") }
+  if attribute(head, "text-anchor") != "middle" { panic("the text isn't centered") }
+  Area { left: 0.0, top: 0.0, right: number(width), bottom: number(height) }
+}
 
 pub fn read(svg: Str) -> Picture {
-  (_, some(body)) = svg.cut_text("</defs>\n") else panic("no designs")
-  var picture = Picture {}, drawing = Drawing {}, previous = ""
-  for element in body.lines() {
+  (head, some(body)) = svg.cut_text("</defs>\n") else panic("no designs")
+  var picture = Picture { page: read_page(head) }, previous = ""
+
+  // The first element is the page's white background.
+  for element in body.lines()[1..] {
     tag = element.cut(' ').0
+    last = picture.drawings.size - 1
     match tag {
-      "<g" => drawing = Drawing {}
+      "<g" => picture.drawings.push(read_group(element))
       "<use" => {
-        if previous == "<path" { panic("a stamp hides the tear lines") }
-        drawing.stamps.push(read_stamp(element))
+        if previous is not "<g" | "<use" { panic("a stamp is out of its drawing, or hides a tear") }
+        picture.drawings[last].stamps.push(read_stamp(element))
       }
-      "<path" => drawing.lines.append(read_lines(attribute(element, "d")))
-      "</g>" => picture.drawings.push(drawing)
-      "<text" => if previous == "</g>" {
-        picture.drawings[picture.drawings.size - 1].caption = content(element)
+      "<path" => {
+        if previous != "<use" { panic("the tear lines are out of their drawing") }
+        picture.drawings[last].lines = read_lines(attribute(element, "d"))
       }
-      "<rect" | "</svg>" => {}
+      "<text" => {
+        picture.labels.push(read_label(element))
+        if previous == "</g>" { picture.drawings[last].caption = read_label(element) }
+      }
+      "<rect" => picture.mounts.push(read_mount(element))
+      "</g>" | "</svg>" => {}
       else => panic("{tag} is unexpected")
     }
 
