@@ -85,15 +85,7 @@ fn Search.new(sheet: [Cell], piece_count: Int) -> Search {
       every pose: Pose { has_landings(landings, sheet, earlier, pose) }
     }
 
-    for done, pose in Pose.all {
-      invariant every earlier in 1..target {
-        every each: Pose { has_landings(landings, sheet, earlier, each) }
-      }
-
-      invariant every i in 0..done { has_landings(landings, sheet, target, Pose.all[i]) }
-
-      landings.push(landings_for(sheet, at, sheet[target], pose))
-    }
+    for pose in Pose.all { landings.push(landings_for(sheet, at, sheet[target], pose)) }
   }
 
   Search {
@@ -162,10 +154,6 @@ fn Search.grow(
   proof unfinished_piece_can_grow(call, around)
   var left_out = tried | grown
   while (around & ~left_out) != 0 {
-    invariant every target: [Stamps] {
-      if is_found(target, old found) { is_found(target, found) }
-    }
-
     // No stamp of the target's first piece is left out until the target has been found.
     invariant every target: [Stamps], first: Stamps {
       if call.leads_to(target, first) {

@@ -52,7 +52,6 @@ pub fn tears(pieces: [Piece]) -> List<Perforation> {
     invariant every earlier in pieces[..at] { lists_tears(torn, pieces, earlier, earlier) }
 
     for done, cell in piece {
-      invariant every earlier in pieces[..at] { lists_tears(torn, pieces, earlier, earlier) }
       invariant lists_tears(torn, pieces, piece, piece[..done])
 
       for side in Side.all {

@@ -8,11 +8,6 @@ proof fn counts_add_up(pieces: [List<Cell>], cell: Cell) {
     == pieces.sum(piece => piece.count(stamp => stamp == cell))
 }
 
-proof fn single_items_are_distinct(cells: [Cell]) {
-  require every cell in cells { cells.count_of(cell) <= 1 }
-  claim cells.all_distinct(cell => cell)
-}
-
 pub proof fn joined_pieces_have_no_repeats(sheet: [Cell], pieces: [List<Cell>]) {
   require rules.uses_every_stamp_once(sheet, pieces)
   claim pieces.flat_map(piece => piece).all_distinct(cell => cell)
@@ -22,8 +17,6 @@ pub proof fn joined_pieces_have_no_repeats(sheet: [Cell], pieces: [List<Cell>]) 
   } by {
     counts_add_up(pieces, cell)
   }
-
-  single_items_are_distinct(pieces.flat_map(piece => piece))
 }
 
 pub proof fn stars_have_no_repeats(stars: [Cell], pieces: [List<Cell>]) {
@@ -33,14 +26,6 @@ pub proof fn stars_have_no_repeats(stars: [Cell], pieces: [List<Cell>]) {
   }
 
   claim stars.all_distinct(star => star)
-
-  prove every cell in stars { stars.count_of(cell) <= 1 } by {
-    if pieces.first_where(piece => piece.has(cell)) is some(piece) {
-      prove stars.count_of(cell) <= stars.count(star => piece.has(star))
-    }
-  }
-
-  single_items_are_distinct(stars)
 }
 
 pub proof fn stamp_has_one_piece(sheet: [Cell], pieces: [List<Cell>], cell: Cell) {
@@ -55,12 +40,6 @@ pub proof fn stamp_has_one_piece(sheet: [Cell], pieces: [List<Cell>], cell: Cell
 proof fn piece_has_no_repeats(sheet: [Cell], pieces: [List<Cell>], piece: [Cell]) {
   require rules.uses_every_stamp_once(sheet, pieces), pieces.has(piece)
   claim piece.all_distinct(cell => cell)
-
-  prove every cell in piece { piece.count_of(cell) <= 1 } by {
-    stamp_has_one_piece(sheet, pieces, cell)
-  }
-
-  single_items_are_distinct(piece)
 }
 
 proof fn same_cells_are_as_many(a: [Cell], b: [Cell]) {
@@ -80,9 +59,6 @@ proof fn same_shapes_are_as_large(a: [Cell], b: [Cell]) {
   } by {
     prove every i in 0..moved.size {
       every j in 0..i { moved[i] != moved[j] }
-    } by {
-      geometry.only_itself_is_at_no_distance(a[i], a[j])
-      geometry.only_itself_is_at_no_distance(moved[i], moved[j])
     }
 
     same_cells_are_as_many(moved, b)
@@ -102,9 +78,7 @@ pub proof fn shares_are_equal(sheet: [Cell], pieces: [List<Cell>], piece: [Cell]
   claim sheet.size == pieces.size * piece.size
   claim sheet.count(cell => piece.has(cell)) == piece.size
 
-  piece_has_no_repeats(sheet, pieces, pieces[0])
   prove every other in pieces { other.size == pieces[0].size } by {
-    piece_has_no_repeats(sheet, pieces, other)
     same_shapes_are_as_large(pieces[0], other)
   }
 
@@ -112,7 +86,6 @@ pub proof fn shares_are_equal(sheet: [Cell], pieces: [List<Cell>], piece: [Cell]
 
   joined = pieces.flat_map(each => each)
   joined_pieces_have_no_repeats(sheet, pieces)
-  prove every cell in sheet { joined.has(cell) } by { stamp_has_one_piece(sheet, pieces, cell) }
   same_cells_are_as_many(sheet, joined)
 
   piece_has_no_repeats(sheet, pieces, piece)

@@ -63,7 +63,6 @@ proof fn some_place_comes_next(
   claim any place in places { can_finish_with(place, target, remaining, places, laid) }
 
   first = remaining.trailing_zeros()
-  prove has_bit(remaining, first)
   if target.first_where(piece => has_bit(piece, first)) is some(place) {
     prove (place & remaining) != 0
     prove covers(target, remaining & ~place)

@@ -105,17 +105,11 @@ proof fn cell_is_kept_or_mirrored(from: [Cell], to: [Cell], line: Baseline, i: I
   prove squared_distance(c, a) == squared_distance(r, p)
     and squared_distance(c, b) == squared_distance(r, q)
   distance_from_any_side(a, b, c, a)
+
+  // The cell's distances from both ends of the baseline are what fix it.
   distance_from_any_side(a, b, c, b)
   distance_from_any_side(p, q, r, p)
   distance_from_any_side(p, q, r, q)
-  prove forward(a, b, a) == 0
-    and sideways(a, b, a) == 0
-    and forward(a, b, b) == 1
-    and sideways(a, b, b) == 0
-  prove forward(p, q, p) == 0
-    and sideways(p, q, p) == 0
-    and forward(p, q, q) == 1
-    and sideways(p, q, q) == 0
   two_distances_fix_a_point(
     forward(a, b, c),
     sideways(a, b, c),
@@ -129,7 +123,6 @@ proof fn cells_are_mirrored_together(from: [Cell], to: [Cell], line: Baseline, i
   claim line.keeps(from, to, i, false) or line.keeps(from, to, j, true)
 
   (a, b) = (from[line.origin], from[line.ahead])
-  prove squared_distance(from[i], from[j]) == squared_distance(to[i], to[j])
   distance_from_any_side(a, b, from[i], from[j])
   distance_from_any_side(to[line.origin], to[line.ahead], to[i], to[j])
   points_change_sides_together(sideways(a, b, from[i]), sideways(a, b, from[j]))
@@ -175,11 +168,7 @@ proof fn kept_cells_follow_a_pose(
     pose_between(from[line.origin], from[line.ahead], to[line.origin], to[line.ahead], is_mirrored)
   prove every i in 0..from.size {
     takes(pose, from[line.origin], to[line.origin], from[i], to[i])
-  } by {
-    prove line.keeps(from, to, i, is_mirrored)
   }
-
-  prove takes_all(pose, from, to, anchor)
 }
 
 // Without two neighbors, a move could turn the cells by another angle, as from (5, 0) to (3, 4).
@@ -190,8 +179,9 @@ pub proof fn rigid_move_is_a_pose(from: [Cell], to: [Cell], anchor: Int, origin:
 
   line = Baseline { origin, ahead }
   neighbors_are_one_apart(from[origin], from[ahead])
+
+  // So the two are still neighbors after the move.
   neighbors_are_one_apart(to[origin], to[ahead])
-  prove line.is_in(from) and line.is_in(to)
   prove every i in 0..from.size {
     line.keeps(from, to, i, false) or line.keeps(from, to, i, true)
   } by {
@@ -294,7 +284,6 @@ pub proof fn copies_match(shape: [Cell], piece: [Cell], other: [Cell], cell: Cel
       do_match
     }
   } by {
-    prove moves_rigidly(from, to)
     if from.find(cell) is some(anchor) { moved_piece_is_laid(from, to, piece, other, anchor) }
   }
 }

@@ -2,19 +2,6 @@
 import ../grid { Cell }
 import ../rules
 
-proof fn stars_are_shared_alike(stars: [Cell], a: [List<Cell>], b: [List<Cell>]) {
-  require rules.same_division(a, b), rules.one_star_each(stars, b)
-  claim rules.one_star_each(stars, a)
-
-  prove every piece in a {
-    every other in b {
-      if rules.same_cells(piece, other) { stars.count(star => piece.has(star)) == 1 }
-    }
-  } by {
-    count_same(stars, star => piece.has(star), star => other.has(star))
-  }
-}
-
 proof fn tears_are_alike(a: [List<Cell>], b: [List<Cell>]) {
   require rules.same_division(a, b), rules.is_straight_tear(b)
   claim rules.is_straight_tear(a)
@@ -27,8 +14,6 @@ proof fn tears_are_alike(a: [List<Cell>], b: [List<Cell>]) {
 pub proof fn order_of_listing_is_ignored(stars: [Cell]) {
   claim every a: [List<Cell>], b: [List<Cell>] {
     if rules.same_division(a, b) and rules.one_star_each(stars, b) { rules.one_star_each(stars, a) }
-  } by {
-    stars_are_shared_alike(stars, a, b)
   }
 
   claim every a: [List<Cell>], b: [List<Cell>] {

@@ -202,8 +202,6 @@ proof fn as_large_is_the_whole(inner: Stamps, outer: Stamps) {
 proof fn finished_image_is_the_piece(search: Search, image: Image, first: Stamps, other: Stamps) {
   require search.heads_for(image, first, first, other)
   claim image.stamps == other
-
-  prove every spot in 0..64 { has_bit(image.stamps, spot) == has_bit(other, spot) }
 }
 
 proof fn first_piece_is_laid(target: [Stamps], first: Stamps, sheet: Stamps, places: [Stamps]) {
@@ -211,9 +209,6 @@ proof fn first_piece_is_laid(target: [Stamps], first: Stamps, sheet: Stamps, pla
   require every piece in target { piece != 0 and is_within(piece, sheet) }
   require every other in target { other == first or places.has(other) }
   claim can_finish(target, sheet & ~first, places, [first])
-
-  prove covers(target, sheet & ~first)
-  prove every other in target { other == first or is_within(other, sheet & ~first) }
 }
 
 proof fn cover_can_finish(call: Growth, fitting: [Image], places: [Stamps]) {

@@ -84,11 +84,7 @@ proof fn bits_count_stamps(sheet: [Cell], piece: [Cell], count: Int) {
   claim count_ones(stamps_of(sheet, piece), count)
     == sheet[..min(count, sheet.size)].count(cell => piece.has(cell))
 
-  if count > 0 {
-    bits_count_stamps(sheet, piece, count - 1)
-    prove has_bit(stamps_of(sheet, piece), count - 1)
-      == (count <= sheet.size and piece.has(sheet[count - 1]))
-  }
+  if count > 0 { bits_count_stamps(sheet, piece, count - 1) }
 }
 
 proof fn divides_exactly(whole: Int, count: Int, share: Int) {
@@ -104,7 +100,6 @@ proof fn only_a_multiple_divides(sheet: [Cell], piece_count: Int) {
     }
   } by {
     counting.shares_are_equal(sheet, pieces, pieces[0])
-    divides_exactly(sheet.size, piece_count, pieces[0].size)
   }
 }
 
@@ -116,7 +111,6 @@ proof fn piece_has_its_share(sheet: [Cell], pieces: [Piece], piece: [Cell]) {
   counting.shares_are_equal(sheet, pieces, piece)
   divides_exactly(sheet.size, pieces.size, piece.size)
   bits_count_stamps(sheet, piece, 64)
-  prove stamps_of(sheet, piece).count_ones() == piece.size > 0
 }
 
 proof fn pieces_are_apart(sheet: [Cell], pieces: [Piece], i: Int, j: Int) {
@@ -158,8 +152,6 @@ proof fn part_has_a_neighbor(neighbors: [Stamps], sheet: [Cell], piece: [Cell], 
   outside = (whole & ~some_of).trailing_zeros()
   prove has_bit(some_of, inside) and has_bit(whole, inside)
   prove has_bit(whole, outside) and not has_bit(some_of, outside)
-  prove piece.has(sheet[inside]) and position(sheet, sheet[inside]) == inside
-  prove piece.has(sheet[outside]) and position(sheet, sheet[outside]) == outside
   geometry.parts_touch(piece, cell => has_bit(some_of, position(sheet, cell)))
   prove every a in piece {
     every b in piece {
@@ -180,9 +172,7 @@ proof fn division_is_a_target(search: Search, sheet: [Cell], pieces: [Piece], fi
   spec target = target_of(sheet, pieces)
   claim search.is_target(target, stamps_of(sheet, first))
 
-  prove every piece in pieces { stamps_of(sheet, piece) != 0 } by {
-    piece_has_its_share(sheet, pieces, piece)
-  }
+  prove every piece in pieces { stamps_of(sheet, piece) != 0 }
 
   prove every piece in pieces { is_within(stamps_of(sheet, piece), search.whole_sheet) }
   prove every i in 0..target.size {
@@ -347,11 +337,6 @@ spec fn all_stand_for(sheet: [Cell], sets: [Stamps], pieces: [Piece]) -> Bool {
   sets.size == pieces.size and every i in 0..sets.size { stands_for(sheet, sets[i], pieces[i]) }
 }
 
-proof fn same_stamps_are_the_same_cells(sheet: [Cell], listed: [Cell], piece: [Cell]) {
-  require is_sheet(sheet), is_on(sheet, piece), stands_for(sheet, stamps_of(sheet, piece), listed)
-  claim rules.same_cells(listed, piece)
-}
-
 proof fn found_target_is_the_division(
   sheet: [Cell],
   sets: [Stamps],
@@ -366,11 +351,7 @@ proof fn found_target_is_the_division(
     every piece in pieces {
       if sets[i] == stamps_of(sheet, piece) { rules.same_cells(listed[i], piece) }
     }
-  } by {
-    same_stamps_are_the_same_cells(sheet, listed[i], piece)
   }
-
-  prove every piece in pieces { sets.has(stamps_of(sheet, piece)) }
 }
 
 proof fn found_targets_are_listed(sheet: [Cell], found: [List<Stamps>], all: [Division]) {
