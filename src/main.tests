@@ -88,6 +88,19 @@ test "--out makes the folder and saves both pictures" with scenarios {
   })
 }
 
+test "--out saves the puzzle that's printed, and keeps the answer to the key" with scenarios {
+  solved = maker.make(Recipe { piece_count: 4, piece_size: 6, needs_stars: true, seed: 3 })
+  name = "4x6-stars-3"
+  with_tool(() => {
+    plain = run_command("-p 4 -n 6 --stars -s 3").stdout
+    expect plain.contains(plain_text.puzzle(solved.question))
+    expect run_command("-p 4 -n 6 --stars -s 3 --out spring").stdout
+      == "{plain}Saved {name}-puzzle.svg\nSaved {name}-key.svg\n"
+    expect read_file("spring/{name}-puzzle.svg") == pages.puzzle(solved.question, name)
+    expect read_file("spring/{name}-key.svg") == pages.key(solved, name)
+  })
+}
+
 test "a picture that can't be saved is reported" with scenarios {
   with_tool(() => {
     write_file("taken", "")

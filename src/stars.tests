@@ -24,3 +24,12 @@ test "there are no stars if each placing leaves some rival" {
   var rng = random.new(1)
   expect choose(pieces_of("AB/AB"), [pieces_of("AA/BB"), pieces_of("AB/BA")], edit rng) is none
 }
+
+test "the stars don't always mark the first stamps of the pieces" {
+  placings = List.filled_by(20, seed => {
+    var rng = random.new(u64(seed))
+    choose(pieces_of("AB/AB"), [pieces_of("AA/BB")], edit rng) else panic("there are two placings")
+  })
+
+  expect Set.of(placings) == Set.of([cells_of("**/.."), cells_of("../**")])
+}
