@@ -1,8 +1,8 @@
 # Notes
 
 ## Open questions about the spec
-- **Is a sheet rejected if a straight tear divides it equally, but breaks the rule about the stars?**
-  It's taken to be, since a reader could think that they had solved it.
+- **Is a sheet rejected if a straight tear divides it equally, but breaks the rule about the
+  stars?** It's taken to be, since a reader could think that they had solved it.
 - **What is a single straight tear when there are three or four pieces?** It's taken to mean that
   all of the tearing lies along one line, which may cross gaps in a ragged sheet and so leave more
   than two pieces.
@@ -17,6 +17,7 @@
 5. Stars appear only if the sheet needs them, and then each piece has exactly one.
 6. No sheet can be solved with a single straight tear.
 7. The puzzle doesn't give its answer away.
+8. The sheet itself holds together, and every star is on it.
 
 ## Other rules
 - A sheet has no holes and no symmetry, and its pieces aren't rectangles.
@@ -25,4 +26,7 @@
 - There's one kind of special stamp. A sheet whose rivals can't all be removed by it is passed over.
 - The stars needn't be at matching places in their pieces, and the puzzle says so.
 - Two divisions are different if they group the stamps differently, even if their shape is the same.
+- The key shows each piece the same way up as in the sheet and at one scale, with a caption that
+  says how to lay piece A on it.
+- Every stamp and every word is on the page, and the separated pieces don't touch.
 - `--out` makes its folder if that's missing, and replaces pictures that have the same sheet number.

@@ -32,16 +32,34 @@ second, but four pieces of 15 or 16 stamps with `--stars` can take 15 seconds or
 is 2 for a wrong option, and 1 if a picture can't be saved.
 
 ## How sure it is
+The rules are defined in src/rules.stet, and the claims about a puzzle are on `Puzzle`, in
+src/puzzles.stet. They cover any puzzle that's made, and stop before it's turned into text or SVG.
+
+**Proved:**
+- The search misses no way to divide a sheet into pieces that hold together and have the same shape,
+  for any sheet of up to 64 stamps. The reasons are in src/proofs/.
+- A puzzle has the number and size of pieces that were asked for, and stars if they were asked for.
+- Every star is on the sheet. The stamps and the stars that a reader is shown are listed in reading
+  order, so their order can't hint at the answer.
+- The key is drawn from a list of tears that has every perforation between two pieces, and no other.
+
 **Checked on every puzzle.** It's proved that no puzzle gets past these checks unless:
+- Its sheet holds together.
 - Its answer uses every stamp once, in pieces that each hold together and have the same shape.
 - Each piece has exactly one star, if there are stars.
-- Its answer isn't a single straight tear, and nor is any other division that the search found.
-- Of the divisions that the search found, only the answer meets the printed conditions.
-- It has stars only if the search found another division.
+- No other way to tear the sheet meets the printed conditions.
+- No single straight tear divides the sheet equally, even one that the stars would rule out.
+- It has stars only if they rule out some equal division.
 
 **Only tested:**
-- That the search finds every division, which is what makes the answer the only one. It's compared
-  with a slow, plain solver on every sheet that fits in 4 by 3 and on generated puzzles with up to 7
-  stamps in a piece, and with the known number of ways to halve a square.
 - That a puzzle is found at all, for each number and size of pieces.
-- That the text and the pictures show the right sheet, and that the puzzle gives no hint of its key.
+- The number of other ways that the key says the stars rule out. It's compared with a slow, plain
+  solver for pieces of up to 7 stamps, and with a second solver at every size. Both check the answer
+  too. The search's counts are also checked on squares, on every sheet that fits in 4 by 3, and on
+  ragged sheets of up to 64 stamps.
+- That a puzzle has no hole, symmetry, rectangular pieces or straight first tear, and that some
+  piece is turned or flipped. About 2,000 puzzles, of every size, are checked for those.
+- That the text and the pictures show the right stamps, stars, letters, tear lines and captions, and
+  that the puzzle's own text and picture give no hint of its key. They're read back at every size.
+- That the stamps stay on the page, and that the pieces and the words stay apart. The width of a
+  line of text is only estimated, so a much wider font than Georgia could make captions touch.
