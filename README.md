@@ -58,7 +58,8 @@ src/puzzles.stet. They cover any puzzle that's made, and stop before it's turned
   too. The search's counts are also checked on squares, on every sheet that fits in 4 by 3, and on
   ragged sheets of up to 64 stamps.
 - That a puzzle has no hole, symmetry, rectangular pieces or straight first tear, and that some
-  piece is turned or flipped. About 2,000 puzzles, of every size, are checked for those.
+  piece is turned or flipped. That's checked on 1,800 puzzles with small pieces, and on two of every
+  size.
 - That the text and the pictures show the right stamps, stars, letters, tear lines and captions, and
   that the puzzle's own text and picture give no hint of its key. They're read back at every size.
 - That the stamps stay on the page, and that the pieces and the words stay apart. The width of a
