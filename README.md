@@ -41,7 +41,8 @@ src/puzzles.stet. They cover any puzzle that's made, and stop before it's turned
 - A puzzle has the number and size of pieces that were asked for, and stars if they were asked for.
 - Every star is on the sheet. The stamps and the stars that a reader is shown are listed in reading
   order, so their order can't hint at the answer.
-- The key is drawn from a list of tears that has every perforation between two pieces, and no other.
+- The list of an answer's tears has every perforation between two pieces, and no other. Drawing them
+  in the key is only tested.
 
 **Checked on every puzzle.** It's proved that no puzzle gets past these checks unless:
 - Its sheet holds together.
