@@ -1,0 +1,18 @@
+#!/usr/bin/env python3
+# Runs the built program, $PROGRAM, with nobody reading what it prints, as after `| head`.
+import os
+import signal
+import subprocess
+
+
+def run_unread(*options):
+    reader, writer = os.pipe()
+    os.close(reader)
+    with os.fdopen(writer) as pipe:
+        command = [os.environ["PROGRAM"], "--seed", "1", *options]
+        return subprocess.run(command, stdout=pipe, stderr=subprocess.PIPE, text=True)
+
+
+run = run_unread("--out", "unread")
+assert (run.returncode, run.stderr) == (-signal.SIGPIPE, ""), run
+assert sorted(os.listdir("unread")) == ["3x7-1-key.svg", "3x7-1-puzzle.svg"]
