@@ -47,6 +47,11 @@ fn save_picture(folder: Path, name: Str, svg: Str) {
 }
 
 fn main() -> u8 {
+  // A print ends the program if its reader has left, so every file is saved before the first one.
+  claim before io.save(_, _) { Console.print never called }
+  claim never uses files except [io.make_folders, io.save]
+  claim never uses Stdout except [Console.print, cli.read, cli.report]
+
   options = cli.read<Options>("tear") catch e { return cli.report(e) }
   recipe = Recipe {
     piece_count: options.pieces,
