@@ -29,7 +29,8 @@ Build it with `stet release -o out/tear`. Then:
 
 The key tints the pieces, marks the tears and shows the pieces apart. Most puzzles take well under a
 second, but four pieces of 15 or 16 stamps with `--stars` can take 15 seconds or more. The exit code
-is 2 for a wrong option, and 1 if a picture can't be saved.
+is 2 for a wrong option, 1 if a picture can't be saved, and 101 if the text can't be written, or 141
+if it's sent to a closed pipe. The pictures are saved before anything is printed.
 
 ## How sure it is
 The rules are defined in src/rules.stet, and the claims about a puzzle are on `Puzzle`, in

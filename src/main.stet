@@ -35,22 +35,23 @@ fn sheet_number(recipe: Recipe) -> Text {
   "{recipe.piece_count}x{recipe.piece_size}{stars}-{recipe.seed}"
 }
 
-fn save_pictures(folder: Path, number: Str, puzzle: Puzzle) {
+// Adds a line to the output for each picture that it saves.
+fn save_pictures(folder: Path, number: Str, puzzle: Puzzle, edit output: List<Text>) {
   io.make_folders(folder)
-  save_picture(folder, "{number}-puzzle.svg", pages.puzzle(puzzle.question, number))
-  save_picture(folder, "{number}-key.svg", pages.key(puzzle, number))
+  save_picture(folder, "{number}-puzzle.svg", pages.puzzle(puzzle.question, number), edit output)
+  save_picture(folder, "{number}-key.svg", pages.key(puzzle, number), edit output)
 }
 
-fn save_picture(folder: Path, name: Str, svg: Str) {
+fn save_picture(folder: Path, name: Str, svg: Str, edit output: List<Text>) {
   io.save("{folder}/{name}", svg)
-  Console.print("Saved {name}")
+  output.push("Saved {name}")
 }
 
 fn main() -> u8 {
   // A print ends the program if its reader has left, so every file is saved before the first one.
   claim before io.save(_, _) { Console.print never called }
   claim never uses files except [io.make_folders, io.save]
-  claim never uses Stdout except [Console.print, cli.read, cli.report]
+  claim never uses Stdout except [Console.print, io.write_stdout, cli.read, cli.report]
 
   options = cli.read<Options>("tear") catch e { return cli.report(e) }
   recipe = Recipe {
@@ -62,14 +63,17 @@ fn main() -> u8 {
 
   puzzle = maker.make(recipe)
 
-  Console.print("{wording.title}\n\n{plain_text.puzzle(puzzle.question)}")
-  if options.answer { Console.print(plain_text.key(puzzle)) }
-  Console.print("To make it again: tear {options_for(recipe)}")
+  var output: List<Text> = ["{wording.title}\n", plain_text.puzzle(puzzle.question)]
+  if options.answer { output.push(plain_text.key(puzzle)) }
+  output.push("To make it again: tear {options_for(recipe)}")
   if options.out is some(folder) {
-    save_pictures(folder.path(), sheet_number(recipe), puzzle) catch e {
+    save_pictures(folder.path(), sheet_number(recipe), puzzle, edit output) catch e {
+      // Unlike a print, this can't end the program before the failure has been reported.
+      io.write_stdout("{output.join("\n")}\n") catch _ {}
       return io.report(1, "tear: {e}")
     }
   }
 
+  Console.print(output.join("\n"))
   0
 }

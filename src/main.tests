@@ -104,8 +104,8 @@ test "--out saves the puzzle that's printed, and keeps the answer to the key" wi
 test "a picture that can't be saved is reported" with scenarios {
   with_tool(() => {
     write_file("taken", "")
-    run = run_command("--out taken")
-    expect run.exit_code == 1 and not run.stdout.contains("Saved")
+    run = run_command("-s 1 --out taken")
+    expect run.exit_code == 1 and run.stdout == run_command("-s 1").stdout
     expect run.stderr.starts_with("tear: \"taken\": ")
   })
 }

@@ -16,3 +16,8 @@ def run_unread(*options):
 run = run_unread("--out", "unread")
 assert (run.returncode, run.stderr) == (-signal.SIGPIPE, ""), run
 assert sorted(os.listdir("unread")) == ["3x7-1-key.svg", "3x7-1-puzzle.svg"]
+
+# The closed pipe mustn't hide a picture that couldn't be saved.
+os.makedirs("blocked/3x7-1-key.svg")
+run = run_unread("--out", "blocked")
+assert run.stderr == 'tear: "blocked/3x7-1-key.svg": it\'s a folder\n', run
