@@ -166,3 +166,14 @@ test "very wide and very tall sheets fit too" {
   var rng = random.new(1)
   expect_tidy_pages(puzzles.from_pieces(pieces, edit rng))
 }
+
+// In Chromium, "B is A flipped, then turned right" is 210 wide in this font, or 6.4 for each
+// letter.
+test "long captions don't run together in DejaVu Serif" {
+  solved = maker.make(Recipe { piece_count: 3, piece_size: 7, needs_stars: false, seed: 104 })
+  expect are_apart(svg_reader.read(key(solved, "1")).labels.map(label => {
+    middle = (label.area.left + label.area.right) / 2.0
+    half = F64(label.text.size) * 6.4 / 2.0
+    Area { ..label.area, left: middle - half, right: middle + half }
+  }))
+}
