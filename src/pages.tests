@@ -167,13 +167,29 @@ test "very wide and very tall sheets fit too" {
   expect_tidy_pages(puzzles.from_pieces(pieces, edit rng))
 }
 
-// In Chromium, "B is A flipped, then turned right" is 210 wide in this font, or 6.4 for each
-// letter.
-test "long captions don't run together in DejaVu Serif" {
-  solved = maker.make(Recipe { piece_count: 3, piece_size: 7, needs_stars: false, seed: 104 })
-  expect are_apart(svg_reader.read(key(solved, "1")).labels.map(label => {
-    middle = (label.area.left + label.area.right) / 2.0
-    half = F64(label.text.size) * 6.4 / 2.0
-    Area { ..label.area, left: middle - half, right: middle + half }
+test "long captions don't run together in narrow columns" {
+  expect_tidy_pages(maker.make(Recipe {
+    piece_count: 3,
+    piece_size: 7,
+    needs_stars: false,
+    seed: 104,
   }))
+}
+
+test "a caption for each pose fits beside one for each other" {
+  set_time_limit(120s)
+  var pairs = Set<List<grid.Pose>>()
+  for seed in 0..3000 {
+    solved =
+      maker.make(Recipe { piece_count: 3, piece_size: 5, needs_stars: false, seed: u64(seed) })
+    poses = solved.answer[1..].map(
+      piece => grid.find_motion(solved.answer[0], piece)?.pose else panic("no match")
+    )
+    if pairs.add(poses) { expect_tidy_pages(solved) }
+
+    // No puzzle has both B and C upright.
+    if pairs.size == 8 * 8 - 1 { return }
+  }
+
+  panic("only {pairs.size} pairs of poses were made")
 }

@@ -4,9 +4,22 @@ import ./grid { Cell }
 
 const stamp_side = 60
 
-// The average width of a letter, as a share of the font's size. It's an estimate for Georgia, which
-// is the wider of the fonts that a page names.
-const letter_width = 0.46
+// These widths are hundredths of the font's size. Each is the larger of DejaVu Serif's and
+// Liberation Serif's, rounded up. The first is a wide font that `serif` often means, and the second
+// has the widths of Times New Roman.
+const capital_widths = [73, 74, 77, 81, 73, 70, 80, 88, 40, 41, 75, 67, 103, 88, 82, 68, 82, 76, 69, 67, 85, 73, 103, 73, 73, 70]
+const small_widths = [60, 65, 57, 65, 60, 38, 65, 65, 32, 32, 61, 32, 95, 65, 61, 65, 65, 48, 52, 41, 65, 57, 86, 57, 57, 53]
+
+fn width_of(letter: u8) -> Int {
+  match letter {
+    'A'..='Z' => capital_widths[letter - 'A']
+    'a'..='z' => small_widths[letter - 'a']
+    '0'..='9' => 64
+    ' ' | ',' | '.' => 32
+    '-' | ':' => 34
+    else => panic("the width of {Char(letter)} isn't known")
+  }
+}
 
 // A rectangle, in the units of the page.
 pub data Area { left: F64, top: F64, right: F64, bottom: F64 }
@@ -106,13 +119,13 @@ fn read_mount(element: Str) -> Area {
   Area { left, top, right, bottom: top + number(attribute(element, "height")) }
 }
 
-// Every text is centered on its x.
+// Every text is centered on its x. Its area has a space at each end, so that two can't read as one.
 fn read_label(element: Str) -> Label {
   text = (element.cut('>').1 else panic("no text")).cut('<').0
   x = number(attribute(element, "x"))
   baseline = number(attribute(element, "y"))
   size = number(attribute(element, "font-size"))
-  half = F64(text.size) * size * letter_width / 2.0
+  half = F64(" {text} ".bytes.sum(letter => width_of(letter))) / 100.0 * size / 2.0
   Label {
     text,
     area: Area {
