@@ -64,5 +64,6 @@ src/puzzles.stet. They cover any puzzle that's made, and stop before it's turned
   size.
 - That the text and the pictures show the right stamps, stars, letters, tear lines and captions, and
   that the puzzle's own text and picture give no hint of its key. They're read back at every size.
-- That the stamps stay on the page, and that the pieces and the words stay apart. The width of a
-  line of text is only estimated, so a much wider font than Georgia could make captions touch.
+- That the stamps stay on the page, and that the pieces and the words stay apart. The words are
+  measured with the widths of Times New Roman and of DejaVu Serif, a wide font that often stands in
+  for a missing one. Georgia, which the pages ask for first, hasn't been measured.

@@ -95,7 +95,9 @@ fn Page.add_separated_pieces(edit self, solved: Puzzle, drawings: [List<Html>]) 
   scales = boxes.map(box => artwork.scale_to_fit(box, column_width - padding, 170))
   scale = scales.min_by(fit => fit) else panic("there are pieces")
   height = boxes.map(box => artwork.scaled_height(box, scale)).max() else panic("there are pieces")
-  caption_height = 24
+  captions = List.filled_by(drawings.size, at => wording.caption(solved, at))
+  line_count = captions.map(lines => lines.size).max() else panic("there are pieces")
+  caption_height = caption_baseline(line_count - 1)
   row_height = height + caption_height + padding
 
   top = @add_mount(rows * row_height - padding)
@@ -103,9 +105,14 @@ fn Page.add_separated_pieces(edit self, solved: Puzzle, drawings: [List<Html>]) 
     x = margin + padding / 2 + (at % columns) * column_width + column_width / 2
     y = top + (at / columns) * row_height
     @parts.push(artwork.centered(drawing, boxes[at], scale, x, y + height / 2))
-    @parts.push(label(wording.caption(solved, at), 13, x, y + height + caption_height))
+    for line, text in captions[at] {
+      @parts.push(label(text, 13, x, y + height + caption_baseline(line)))
+    }
   }
 }
+
+// Returns how far below a row of pieces this line of a caption is.
+fn caption_baseline(line: Int) -> Int { 24 + 17 * line }
 
 // Adds a card for stamps to lie on, with this much room inside. Returns where that room starts.
 fn Page.add_mount(edit self, height: Int) -> Int {

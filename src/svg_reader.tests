@@ -7,8 +7,15 @@ const stamp_side = 60
 // These widths are hundredths of the font's size. Each is the larger of DejaVu Serif's and
 // Liberation Serif's, rounded up. The first is a wide font that `serif` often means, and the second
 // has the widths of Times New Roman.
-const capital_widths = [73, 74, 77, 81, 73, 70, 80, 88, 40, 41, 75, 67, 103, 88, 82, 68, 82, 76, 69, 67, 85, 73, 103, 73, 73, 70]
-const small_widths = [60, 65, 57, 65, 60, 38, 65, 65, 32, 32, 61, 32, 95, 65, 61, 65, 65, 48, 52, 41, 65, 57, 86, 57, 57, 53]
+const capital_widths = [
+  73, 74, 77, 81, 73, 70, 80, 88, 40, 41, 75, 67, 103, 88, 82, 68, 82, 76, 69, 67, 85, 73, 103, 73,
+  73, 70,
+]
+
+const small_widths = [
+  60, 65, 57, 65, 60, 38, 65, 65, 32, 32, 61, 32, 95, 65, 61, 65, 65, 48, 52, 41, 65, 57, 86, 57,
+  57, 53,
+]
 
 fn width_of(letter: u8) -> Int {
   match letter {
@@ -40,12 +47,25 @@ pub data Stamp { cell: Cell, is_star: Bool, paper: Text, ink: Text }
 
 pub data Label { text: Text, area: Area }
 
+fn Label.followed_by(self, next: Label) -> Label {
+  if next.area.top < @area.bottom { panic("the lines are out of order") }
+  Label {
+    text: "{@text} {next.text}",
+    area: Area {
+      left: min(@area.left, next.area.left),
+      top: @area.top,
+      right: max(@area.right, next.area.right),
+      bottom: next.area.bottom,
+    },
+  }
+}
+
 pub data Drawing {
   scale: F64,
   origin: (F64, F64),  // where the drawing's (0, 0) is on the page
   stamps: List<Stamp> = [],
   lines: List<(Cell, Cell)> = [],  // Each end is the top left corner of a cell.
-  caption: Label? = none,          // the text that comes straight after the drawing
+  caption: Label? = none,          // the lines that follow the drawing on its mount, joined
 }
 
 // Returns the part of the page that the stamps cover.
@@ -164,8 +184,16 @@ pub fn read(svg: Str) -> Picture {
         picture.drawings[last].lines = read_lines(attribute(element, "d"))
       }
       "<text" => {
-        picture.labels.push(read_label(element))
-        if previous == "</g>" { picture.drawings[last].caption = read_label(element) }
+        label = read_label(element)
+        picture.labels.push(label)
+        if picture.mounts.any(mount => mount.overlaps(label.area)) {
+          edit drawing = picture.drawings[last]
+          drawing.caption = if drawing.caption is some(above) {
+            above.followed_by(label)
+          } else {
+            label
+          }
+        }
       }
       "<rect" => picture.mounts.push(read_mount(element))
       "</g>" | "</svg>" => {}

@@ -34,13 +34,15 @@ pub fn explanation(puzzle: Puzzle) -> List<Text> {
 // Returns the name of the piece at this position in the answer.
 pub fn letter(position: Int) -> Char { Char("ABCD"[position]) }
 
-// Says how to lay the first piece on the one at this position in the answer.
-pub fn caption(puzzle: Puzzle, position: Int) -> Text {
-  if position == 0 { return "{letter(0)}" }
+// Says how to lay the first piece on the one at this position in the answer. Each step has a
+// line of its own, to fit under the piece.
+pub fn caption(puzzle: Puzzle, position: Int) -> List<Text> {
+  if position == 0 { return ["{letter(0)}"] }
 
   motion = grid.find_motion(puzzle.answer[0], puzzle.answer[position])
     else panic("the pieces have one shape")
-  "{letter(position)} is {letter(0)} {motion.pose.description}"
+  steps = motion.pose.description.replace(", ", ",\n")
+  "{letter(position)} is {letter(0)} {steps}".lines().map(line => copy line)
 }
 
 fn number_word(piece_count: Int) -> Str { ["two", "three", "four"][piece_count - 2] }
