@@ -104,6 +104,12 @@ test "following a caption turns piece A into the piece that's drawn above it" {
   }
 }
 
+test "a caption with a flip and a turn says which way to flip" {
+  solved = maker.make(Recipe { piece_count: 3, piece_size: 7, needs_stars: false, seed: 104 })
+  expect svg_reader.read(key(solved, "1")).drawings[2].caption?.text
+    == "B is A flipped left to right, then turned right"
+}
+
 test "the words for each pose say what it does" {
   pose = each(grid.Pose.all)
   piece = pieces_of("A./A./AA")[0]
