@@ -73,12 +73,13 @@ test "the key draws a line between every two stamps of different pieces, and now
 }
 
 // Does what a caption says, as a reader would. Turning right takes the top of a piece to its right.
+// It knows only steps that have one meaning, so a bare "flipped" or "turned" mustn't be added.
 fn follow(words: Str, piece: [Cell]) -> List<Cell> {
   var cells = copy piece
   for step in words.split_text(", then ") {
     cells = cells.map(cell => match step {
       "moved along" => cell
-      "flipped" | "flipped left to right" => Cell { x: -cell.x, y: cell.y }
+      "flipped left to right" => Cell { x: -cell.x, y: cell.y }
       "flipped top to bottom" => Cell { x: cell.x, y: -cell.y }
       "turned right" => Cell { x: -cell.y, y: cell.x }
       "turned halfway" => Cell { x: -cell.x, y: -cell.y }
