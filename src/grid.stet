@@ -11,9 +11,9 @@ pub table Pose  | description: Str {
   half          | "turned halfway"
   left          | "turned left"
   flipped       | "flipped left to right"
-  flipped_right | "flipped, then turned right"
+  flipped_right | "flipped left to right, then turned right"
   flipped_half  | "flipped top to bottom"
-  flipped_left  | "flipped, then turned left"
+  flipped_left  | "flipped left to right, then turned left"
 }
 
 // Turns or flips a cell around (0, 0).
