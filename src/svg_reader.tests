@@ -165,7 +165,16 @@ fn read_page(head: Str) -> Area {
   Area { left: 0.0, top: 0.0, right: number(width), bottom: number(height) }
 }
 
+// A viewer draws nothing for a design that it can't find.
+fn check_links(svg: Str) {
+  for link in svg.split_text("href=\"#").list()[1..] {
+    id = link.cut('"').0
+    if svg.count(" id=\"{id}\"") != 1 { panic("there isn't exactly one design called {id}") }
+  }
+}
+
 pub fn read(svg: Str) -> Picture {
+  check_links(svg)
   (head, some(body)) = svg.cut_text("</defs>\n") else panic("no designs")
   var picture = Picture { page: read_page(head) }, previous = ""
 
@@ -181,6 +190,11 @@ pub fn read(svg: Str) -> Picture {
       }
       "<path" => {
         if previous != "<use" { panic("the tear lines are out of their drawing") }
+        if attribute(element, "stroke") == "none"
+            or number(attribute(element, "stroke-width")) <= 0.0 {
+          panic("the tear lines can't be seen")
+        }
+
         picture.drawings[last].lines = read_lines(attribute(element, "d"))
       }
       "<text" => {
