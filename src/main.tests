@@ -62,6 +62,17 @@ test "the last line makes a random puzzle again" with scenarios {
   })
 }
 
+test "runs without a seed make different puzzles" with scenarios {
+  with_tool(() => {
+    var printed = Set<Text>()
+    for _ in 0..5 {
+      printed.add(run_command("").stdout.cut_text("To make it again").0)
+    }
+
+    expect printed.size > 1
+  })
+}
+
 test "a number that's out of range is refused" with scenarios {
   (arguments, message) = each(
     ("-p 1", "--pieces must be 2 to 4"),
