@@ -44,6 +44,8 @@ src/puzzles.stet. They cover any puzzle that's made, and stop before it's turned
   order, so their order can't hint at the answer.
 - The list of an answer's tears has every perforation between two pieces, and no other. Drawing them
   in the key is only tested.
+- No picture is saved after a print that a closed pipe could stop. That both pictures are then there
+  is only tested.
 
 **Checked on every puzzle.** It's proved that no puzzle gets past these checks unless:
 - Its sheet holds together.
@@ -63,7 +65,8 @@ src/puzzles.stet. They cover any puzzle that's made, and stop before it's turned
   piece is turned or flipped. That's checked on 1,800 puzzles with small pieces, and on two of every
   size.
 - That the text and the pictures show the right stamps, stars, letters, tear lines and captions, and
-  that the puzzle's own text and picture give no hint of its key. They're read back at every size.
+  that the puzzle's own text and picture give no hint of its key, apart from the number that makes
+  it again. They're read back at every size. How a ship or a star looks is only checked by eye.
 - That the stamps stay on the page, and that the pieces and the words stay apart. The words are
   measured with the widths of Times New Roman and of DejaVu Serif, a wide font that often stands in
   for a missing one. Georgia, which the pages ask for first, hasn't been measured.
