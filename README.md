@@ -44,8 +44,8 @@ src/puzzles.stet. They cover any puzzle that's made, and stop before it's turned
   order, so their order can't hint at the answer.
 - The list of an answer's tears has every perforation between two pieces, and no other. Drawing them
   in the key is only tested.
-- No picture is saved after a print that a closed pipe could stop. That both pictures are then there
-  is only tested.
+- A closed pipe on standard output, as after `| head`, can't stop the program while a picture is
+  still to be saved. That it saves both pictures is only tested.
 
 **Checked on every puzzle.** It's proved that no puzzle gets past these checks unless:
 - Its sheet holds together.
