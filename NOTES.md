@@ -1,23 +1,7 @@
 # Notes
 
 ## Open questions about the spec
-- **Is a sheet rejected if a straight tear divides it equally, but breaks the rule about the
-  stars?** It's taken to be, since a reader could think that they had solved it.
-- **What is a single straight tear when there are three or four pieces?** It's taken to mean that
-  all of the tearing lies along one line, which may cross gaps in a ragged sheet and so leave more
-  than two pieces.
-- **How large is a piece?** The spec doesn't say. It's 4 to 16 stamps, since smaller pieces are no
-  puzzle, and the search for rivals takes about three times as long for each stamp that's added.
-- **May two seeds give the same sheet?** They may, turned or flipped. Among twelve puzzles of the
-  default size, a sheet repeats about one time in five, and nearly always with `--stars`. For four
-  pieces of 9 it's one time in fifty. Two pieces of 4 or of 5 with `--stars` gave just one sheet in
-  3,000 seeds. The alternatives are to keep a list of used sheets, or to fit the pieces less snugly,
-  and either would change what a sheet number makes.
-- **How ragged must a sheet be?** Any sheet with no symmetry will do. So a rectangle never appears,
-  but one that lacks a single stamp can, as in sheet 2x7-42. A stricter rule would change what some
-  sheet numbers make.
-- **May the puzzle show its sheet number?** It does, so that it can be matched with its key and made
-  again. A reader who has this program could get the answer from it. It could be on the key alone.
+None.
 
 ## Rules that must always hold
 1. The pieces in the key use every stamp of the sheet, and none twice.
@@ -28,9 +12,20 @@
 6. No sheet can be solved with a single straight tear.
 7. The puzzle doesn't give its answer away, except to someone who runs this program with its number.
 8. The sheet itself holds together, and every star is on it.
+9. No puzzle of a series repeats an earlier puzzle's sheet, or the previous puzzle's piece, even
+   turned or flipped.
+10. With `--record`, every new puzzle that's printed or saved is in the record, and the record never
+    loses a line, even if the run is cut short.
+11. A sheet number always makes the same puzzle, alone or in a series. A record has only numbers, so
+    this has to hold from one version of the program to the next.
 
 ## Other rules
+- A sheet is rejected if a straight tear divides it equally, even one that the stars would rule out.
+- A single straight tear means that all of the tearing lies along one line, which may cross gaps in
+  a ragged sheet and so leave more than two pieces.
 - A sheet has no holes and no symmetry, and its pieces aren't rectangles.
+- In a plain run, two seeds may give the same sheet, and any sheet without symmetry is ragged enough.
+- The puzzle shows its sheet number, so that it can be matched with its key and made again.
 - At least one piece is turned or flipped, compared with the others.
 - No piece or group of pieces in the answer comes off with one straight tear.
 - There's one kind of special stamp. A sheet whose rivals can't all be removed by it is passed over.
@@ -41,3 +36,16 @@
 - Every stamp and every word is on the page, and the separated pieces don't touch.
 - `--out` makes its folder if that's missing, and replaces pictures that have the same sheet number.
 - If a picture can't be saved, the puzzle is still printed, and a picture that was saved is kept.
+- A series passes over a sheet that's one or two stamps short of the smallest rectangle around it.
+- A series runs out once 1,000 seeds in a row have been passed over, or the largest has been tried.
+- A series that runs out, or whose record is wrong or can't be read or written, prints no puzzle,
+  saves no picture and leaves the record as it was. A missing record then stays missing.
+- A picture that can't be saved stops the rest of that puzzle's pictures, but not other puzzles'.
+- A picture that would replace the record counts as one that can't be saved.
+- A missing record is made, but its folder isn't.
+- A number in the record starts its line, and is spelled as it's printed, so `3x7-01` is refused.
+- A line of just spaces or tabs is blank. A note or a comment needn't be UTF-8, and the record may
+  start with the UTF-8 byte-order mark that some Windows editors add. New lines end with LF alone.
+- Runs that share a record take turns, so each sees the puzzles of those before it.
+- A column is 130 mm by 190 mm, and all of it fits. The stamps of last time's answer are smaller
+  than the puzzle's, and each has its piece's letter, even a star.
