@@ -106,6 +106,30 @@ pub fn find_motion(from: [Cell], to: [Cell]) -> Motion? {
   none
 }
 
+// Whether one shape can be turned or flipped to match the other. A series compares each sheet with
+// hundreds of others, so this tries just one slide for each pose, where `find_motion` tries many.
+pub fn is_same_shape(from: [Cell], to: [Cell]) -> Bool {
+  require not from.is_empty(), not to.is_empty()
+
+  target = first_cell(to, :upright)
+  for pose in Pose.all {
+    motion = Motion.between(first_cell(from, pose), target, pose)
+    if not from.all(cell => to.has(motion.apply(cell))) { continue }
+
+    moved = motion.move(from)
+    if to.all(cell => moved.has(cell)) { return true }
+  }
+
+  false
+}
+
+// Returns the cell that comes first in reading order when the shape is in this pose.
+fn first_cell(shape: [Cell], pose: Pose) -> Cell {
+  require not shape.is_empty()
+
+  shape.min_by(cell => (pose.apply(cell).y, pose.apply(cell).x)) else panic("a shape has cells")
+}
+
 // Whether each cell can be reached from each other, by steps across a shared side.
 pub fn is_connected(shape: [Cell]) -> Bool {
   require not shape.is_empty()

@@ -1,3 +1,4 @@
+import ./model
 import ./sketch { cells_of }
 
 test "each pose does what its description says" {
@@ -26,6 +27,23 @@ test "no motion joins different shapes" {
   expect find_motion(cells_of("###/#.."), cells_of("###/.#.")) is none
   expect find_motion(cells_of("###"), cells_of("####")) is none
   expect find_motion(cells_of("####"), cells_of("###")) is none
+}
+
+test "a copy is the same shape, however it lies" (pose: Pose, dx: i8, dy: i8) {
+  shape = cells_of(".##/##./.#.")
+  expect is_same_shape(shape, Motion { pose, dx, dy }.move(shape).reversed())
+}
+
+test "two shapes that fit in 3 by 3 are the same just if the model says so" {
+  square = cells_of("###/###/###")
+  shapes =
+    List.filled_by(511, at => square.filter(cell => (((at + 1) >> (3 * cell.y + cell.x)) & 1) == 1))
+  outlines = shapes.map(shape => model.shape_of(shape))
+  for i, one in shapes {
+    for j, other in shapes {
+      expect is_same_shape(one, other) == (outlines[i] == outlines[j])
+    }
+  }
 }
 
 test "a shape holds together by sides, and not by corners" {
