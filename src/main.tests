@@ -79,6 +79,8 @@ test "a number that's out of range is refused" with scenarios {
     ("-p 5", "--pieces must be 2 to 4"),
     ("-n 3", "--size must be 4 to 16"),
     ("-n 17", "--size must be 4 to 16"),
+    ("--count 0", "--count must be 1 to 60"),
+    ("--count 61", "--count must be 1 to 60"),
     ("-s -1", "--seed is out of range"),
   )
   with_tool(() => {
@@ -118,5 +120,45 @@ test "a picture that can't be saved is reported" with scenarios {
     run = run_command("-s 1 --out taken")
     expect run.exit_code == 1 and run.stdout == run_command("-s 1").stdout
     expect run.stderr.starts_with("tear: \"taken\": ")
+  })
+}
+
+// Returns what plain runs print for these seeds, with an empty line between them.
+fn plain_runs(options: Str, seeds: [Int]) -> CommandResult {
+  CommandResult {
+    stdout: seeds.map(seed => run_command("{options} -s {seed}".trim()).stdout).join("\n"),
+  }
+}
+
+test "a series passes over a repeated sheet, a repeated piece and a near rectangle" with scenarios {
+  with_tool(() => {
+    expect run_command("--stars --seed 26 --count 3") == plain_runs("--stars", [26, 27, 29])
+    expect run_command("--seed 43 --count 2 --answer") == plain_runs("--answer", [43, 45])
+    expect run_command("--pieces 2 --seed 42 --count 1") == plain_runs("--pieces 2", [43])
+    expect run_command("--pieces 2 --seed 42").stdout.ends_with("--seed 42\n")
+  })
+}
+
+test "a series that runs out prints and saves nothing" with scenarios {
+  stderr = "tear: ran out of new sheets: found 1 of 2 puzzles; larger pieces give more sheets\n"
+  with_tool(() => {
+    expect run_command("--pieces 2 --size 4 --stars --seed 1 --count 2 --out spring")
+      == CommandResult { exit_code: 1, stderr }
+    expect read_file("spring/2x4-stars-1-puzzle.svg") is none
+  })
+}
+
+test "a picture that can't be saved doesn't stop the rest of a series" with scenarios {
+  with_tool(() => {
+    write_file("spring/3x7-43-key.svg/taken", "")
+    run = run_command("-s 43 --count 2 --out spring")
+    expect run.exit_code == 1 and run.stderr == "tear: \"spring/3x7-43-key.svg\": it's a folder\n"
+    expect run.stdout.contains("--seed 43\nSaved 3x7-43-puzzle.svg\n\nTear Into")
+    expect read_file("spring/3x7-45-key.svg") is not none
+
+    write_file("taken", "")
+    blocked = run_command("-s 43 --count 2 --out taken")
+    expect blocked.exit_code == 1 and blocked.stderr.lines().size == 1
+    expect blocked.stdout == plain_runs("", [43, 45]).stdout
   })
 }

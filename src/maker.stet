@@ -15,6 +15,12 @@ pub type PieceSize = Int where 4 <= it <= 16
 // The same recipe always makes the same puzzle.
 pub data Recipe { piece_count: PieceCount, piece_size: PieceSize, needs_stars: Bool, seed: u64 }
 
+// Each recipe has its own number, so a new puzzle never replaces a different one's files.
+pub fn Recipe.sheet_number(self) -> Text {
+  stars = if @needs_stars { "-stars" } else { "" }
+  "{@piece_count}x{@piece_size}{stars}-{@seed}"
+}
+
 // Each side that a new copy shares with the sheet makes that place this many times as likely.
 // Pieces that only just touch are too easy to see.
 const snugness = 8.0

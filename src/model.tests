@@ -129,3 +129,17 @@ pub fn flaws(pieces: [List<Cell>]) -> List<Flaw> {
     :straight_start => has_straight_start(pieces)
   })
 }
+
+// Whether a series may have this puzzle next. Each puzzle is given by its pieces.
+pub fn can_follow(earlier: [List<List<Cell>>], pieces: [List<Cell>]) -> Bool {
+  sheet = pieces.join([])
+  shape = shape_of(sheet)
+  if earlier.any(other => shape_of(other.join([])) == shape) { return false }
+  if earlier.last() is some(previous) and shape_of(previous[1]) == shape_of(pieces[1]) {
+    return false
+  }
+
+  columns = Set.of(sheet.map(cell => cell.x)).size
+  rows = Set.of(sheet.map(cell => cell.y)).size
+  columns * rows != sheet.size + 1 and columns * rows != sheet.size + 2
+}
