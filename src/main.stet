@@ -3,6 +3,7 @@ import io
 import ./maker { PieceCount, PieceSize, Recipe }
 import ./pages
 import ./plain_text
+import ./record
 import ./series { Entry, Series }
 import ./wording
 
@@ -15,13 +16,18 @@ data Options {
   answer: Bool,            // print the answer too
   out: cli.File?,          // save the puzzle and its key in this folder, as SVG
   count: series.Count?,    // make a series of this many puzzles, in which no sheet repeats
+  record: cli.File?,       // make a series that follows the sheets in this file, and add it there
 }
 
 Options is cli.Cli {
-  pieces as "-p --pieces", size as "-n --size", seed as "-s --seed", out as "-o --out FOLDER"
+  pieces as "-p --pieces",
+  size as "-n --size",
+  seed as "-s --seed",
+  out as "-o --out FOLDER",
+  record as "--record FILE"
 }
 
-fn Options.is_series(self) -> Bool { @count is not none }
+fn Options.is_series(self) -> Bool { @count is not none or @record is not none }
 
 // A seed that's chosen for the user is short enough to copy from a printed page.
 const random_seeds = 1_000_000
@@ -40,16 +46,26 @@ fn text_for(entry: Entry, shows_answer: Bool) -> List<Text> {
 }
 
 // Adds a line to the output for each picture that it saves.
-fn save_pictures(folder: Path, entry: Entry, edit output: List<Text>) {
-  (puzzle, number) = (entry.puzzle, entry.recipe.sheet_number())
+fn save_pictures(folder: Path, entry: Entry, record_path: Path?, edit output: List<Text>) {
+  number = entry.recipe.sheet_number()
+  pictures = [
+    ("{number}-puzzle.svg", pages.puzzle(entry.puzzle.question, number)),
+    ("{number}-key.svg", pages.key(entry.puzzle, number)),
+  ]
+
   io.make_folders(folder)
-  save_picture(folder, "{number}-puzzle.svg", pages.puzzle(puzzle.question, number), edit output)
-  save_picture(folder, "{number}-key.svg", pages.key(puzzle, number), edit output)
+  for (name, svg) in pictures {
+    save_picture("{folder}/{name}", svg, record_path)
+    output.push("Saved {name}")
+  }
 }
 
-fn save_picture(folder: Path, name: Str, svg: Str, edit output: List<Text>) {
-  io.save("{folder}/{name}", svg)
-  output.push("Saved {name}")
+fn save_picture(path: Path, svg: Str, record_path: Path?) {
+  if record_path is some(kept) and io.is_same_file(path, kept) {
+    fail io.Error { path: "{path.display()} (the record)", reason: :exists }
+  }
+
+  io.save(path, svg)
 }
 
 fn make_puzzles(options: Options) -> Series {
@@ -64,13 +80,29 @@ fn make_puzzles(options: Options) -> Series {
     return Series { last_recorded: none, entries: [Entry(first)] }
   }
 
-  series.choose(first, options.count else 1, [])
+  count = options.count else 1
+  file = options.record else return series.choose(first, count, [])
+  choose_and_record(first, count, file.path())
+}
+
+// Other runs wait while the series is chosen, and the record is then replaced in one step.
+fn choose_and_record(first: Recipe, count: series.Count, path: Path) -> Series {
+  var recorded: Series? = none
+  io.update(path, found => {
+    contents = found else []
+    chosen = series.choose(first, count, record.parse(contents))
+    recorded = chosen
+    record.extended(contents, chosen.entries.map(entry => entry.recipe))
+  })
+
+  recorded else panic("an update that succeeds has chosen a series")
 }
 
 fn main() -> u8 {
   // A print ends the program if its reader has left, so every file is saved before the first one.
   claim before io.save(_, _) { Console.print never called }
-  claim never uses files except [io.make_folders, io.save]
+  claim before io.update(_, _, _, _) { Console.print never called }
+  claim never uses files except [io.make_folders, io.is_same_file, io.save, io.update]
   claim never uses Stdout except [Console.print, io.write_stdout, cli.read, cli.report]
 
   options = cli.read<Options>("tear") catch e { return cli.report(e) }
@@ -81,7 +113,9 @@ fn main() -> u8 {
     if at > 0 { output.push("") }
     output.append(text_for(entry, options.answer))
     if options.out is some(folder) {
-      save_pictures(folder.path(), entry, edit output) catch e { _ = failures.push_unique(e) }
+      save_pictures(folder.path(), entry, options.record?.path(), edit output) catch e {
+        _ = failures.push_unique(e)
+      }
     }
   }
 

@@ -1,5 +1,5 @@
 // These tests run the real main on a simulated machine.
-import server/scenarios { CommandResult, read_file, run_command, write_file }
+import server/scenarios { CommandResult, check_concurrent, read_file, run_command, write_file }
 
 fn with_tool(scene: fn()) { scenarios.run(main, autostart: false, scene) }
 
@@ -160,5 +160,68 @@ test "a picture that can't be saved doesn't stop the rest of a series" with scen
     blocked = run_command("-s 43 --count 2 --out taken")
     expect blocked.exit_code == 1 and blocked.stderr.lines().size == 1
     expect blocked.stdout == plain_runs("", [43, 45]).stdout
+  })
+}
+
+test "each run follows the record, and adds its numbers to it" with scenarios {
+  before = "# Printed so far\r\n3x7-5 January\r\n\r\n2x6-2 February, for juniors"
+  with_tool(() => {
+    write_file("printed.txt", before)
+    expect run_command("--seed 27 --record printed.txt") == plain_runs("", [28])
+    expect run_command("--seed 27 --record printed.txt") == plain_runs("", [29])
+    expect run_command("--size 4 --seed 6 --count 2 --record printed.txt")
+      == plain_runs("--size 4", [7, 9])
+    expect read_file("printed.txt") == "{before}\n3x7-28\n3x7-29\n3x4-7\n3x4-9\n"
+  })
+}
+
+test "a missing record is made, unless the series runs out" with scenarios {
+  with_tool(() => {
+    expect run_command("-p 2 -n 4 --stars -s 1 --count 2 --record printed.txt").exit_code == 1
+    expect read_file("printed.txt") is none
+    expect run_command("--stars -s 26 --record printed.txt") == plain_runs("--stars", [26])
+    expect read_file("printed.txt") == "3x7-stars-26\n"
+  })
+}
+
+test "a series that fails prints nothing, saves nothing and leaves the record" with scenarios {
+  (before, path, message) = each(
+    ("# Printed so far\n3x7-5\n\n5x7-1 March\n", "club/printed.txt", "line 4"),
+    ("2x4-stars-2 January", "club/printed.txt", "ran out"),
+    ("", "club", "it's a folder"),
+    ("", "missing/printed.txt", "no such file or folder"),
+  )
+  with_tool(() => {
+    write_file("club/printed.txt", before)
+    run = run_command("-p 2 -n 4 --stars -s 1 --record {path} --out spring")
+    expect run.exit_code == 1 and run.stdout == "" and run.stderr.contains(message)
+    expect read_file("club/printed.txt") == before
+    expect read_file("spring/2x4-stars-1-puzzle.svg") is none
+  })
+}
+
+test "a series is still printed and recorded if its pictures can't be saved" with scenarios {
+  with_tool(() => {
+    write_file("taken", "")
+    run = run_command("-s 43 --count 2 --record printed.txt --out taken")
+    expect run.exit_code == 1 and run.stdout == plain_runs("", [43, 45]).stdout
+    expect read_file("printed.txt") == "3x7-43\n3x7-45\n"
+  })
+}
+
+test "a picture never replaces the record" with scenarios {
+  with_tool(() => {
+    write_file("spring/3x7-1-key.svg", "2x6-2\n")
+    run = run_command("-s 1 --record spring/3x7-1-key.svg --out ./spring")
+    expect run.exit_code == 1 and run.stderr.contains("the record")
+    expect read_file("spring/3x7-1-key.svg") == "2x6-2\n3x7-1\n"
+  })
+}
+
+test "two runs that share a record take turns" with scenarios {
+  has_record = each(false, true)
+  with_tool(() => {
+    if has_record { write_file("printed.txt", "2x6-2") }
+    check_concurrent("-s 1 --record printed.txt", "-s 1 --count 2 --record printed.txt")
   })
 }
