@@ -225,3 +225,29 @@ test "two runs that share a record take turns" with scenarios {
     check_concurrent("-s 1 --record printed.txt", "-s 1 --count 2 --record printed.txt")
   })
 }
+
+test "whatever cuts a run short, the record keeps its lines and has all that got out"
+    with scenarios {
+  set_time_limit(120s)
+  before = "# Printed so far\n2x6-2 February"
+  after = "{before}\n3x7-43\n3x7-45\n"
+  with_tool(() => {
+    write_file("printed.txt", before)
+    run = simulate(() => run_command("-s 43 --count 2 --record printed.txt --out spring"))
+    has_picture = ["43", "45"].any(seed => read_file("spring/3x7-{seed}-puzzle.svg") is not none)
+    if run.exit_code == 0 or run.stdout != "" or has_picture {
+      expect read_file("printed.txt") == after
+    } else {
+      expect read_file("printed.txt") == before or read_file("printed.txt") == after
+    }
+  })
+}
+
+test "a record that can't be written fails the run" with scenarios {
+  with_tool(() => {
+    write_file("printed.txt", "2x6-2")
+    scenarios.set_disk_fault(:full)
+    run = run_command("-s 1 --record printed.txt")
+    expect run.exit_code == 1 and run.stdout == "" and read_file("printed.txt") == "2x6-2"
+  })
+}

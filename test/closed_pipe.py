@@ -21,3 +21,13 @@ assert sorted(os.listdir("unread")) == ["3x7-1-key.svg", "3x7-1-puzzle.svg"]
 os.makedirs("blocked/3x7-1-key.svg")
 run = run_unread("--out", "blocked")
 assert run.stderr == 'tear: "blocked/3x7-1-key.svg": it\'s a folder\n', run
+
+# A long series is more than the output's buffer holds.
+run = run_unread("--count", "60", "--record", "unread.txt", "--out", "series")
+assert (run.returncode, run.stderr) == (-signal.SIGPIPE, ""), run
+with open("unread.txt") as record:
+    numbers = record.read().splitlines()
+assert len(numbers) == 60
+assert set(os.listdir("series")) == {
+    f"{number}-{kind}.svg" for number in numbers for kind in ["puzzle", "key"]
+}
