@@ -61,6 +61,28 @@ pub fn stamp(cell: Cell, is_star: Bool, tint: Tint) -> Html {
     """
 }
 
+// The letter takes the ship's place, or goes inside a fat star, to be read when it's small and
+// gray.
+pub fn lettered_stamp(cell: Cell, is_star: Bool, tint: Tint, letter: Char) -> Html {
+  (x, y) = (cell.x * side, cell.y * side)
+  face: Html = if is_star {
+    """
+      <polygon transform="translate({x} {y})" points="30,3 40,18 57,23 46,37 47,55 30,49 13,55 14,37 3,23 20,18" fill="{tint.ink}"/>
+      <text x="{x + 30}" y="{y + 41}" font-size="27" font-weight="bold" fill="#fff">{letter}</text>
+      """
+  } else {
+    """
+      <text x="{x + 30}" y="{y + 43}" font-size="36" fill="#222a33">{letter}</text>
+      """
+  }
+
+  """
+    <use xlink:href="#blank" x="{x}" y="{y}" fill="{tint.paper}" color="{tint.ink}"/>
+    {face}
+
+    """
+}
+
 // A heavy line shows the tears even when the tints are printed in gray.
 pub fn tear_lines(torn: [Perforation]) -> Html {
   strokes = torn.map(tear => {

@@ -14,7 +14,7 @@ data Options {
   stars: Bool,             // keep looking until a sheet needs stars
   seed: u64?,              // make this numbered puzzle, and not a random one
   answer: Bool,            // print the answer too
-  out: cli.File?,          // save the puzzle and its key in this folder, as SVG
+  out: cli.File?,          // save the puzzle, its key and any column in this folder, as SVG
   count: series.Count?,    // make a series of this many puzzles, in which no sheet repeats
   record: cli.File?,       // make a series that follows the sheets in this file, and add it there
 }
@@ -45,16 +45,34 @@ fn text_for(entry: Entry, shows_answer: Bool) -> List<Text> {
   lines
 }
 
-// Adds a line to the output for each picture that it saves.
-fn save_pictures(folder: Path, entry: Entry, record_path: Path?, edit output: List<Text>) {
-  number = entry.recipe.sheet_number()
-  pictures = [
-    ("{number}-puzzle.svg", pages.puzzle(entry.puzzle.question, number)),
-    ("{number}-key.svg", pages.key(entry.puzzle, number)),
+data Picture { name: Text, svg: Text }
+
+fn pictures_for(entry: Entry, previous: Entry?, has_column: Bool) -> List<Picture> {
+  (question, number) = (entry.puzzle.question, entry.recipe.sheet_number())
+  var pictures: List<Picture> = [
+    Picture { name: "{number}-puzzle.svg", svg: pages.puzzle(question, number) },
+    Picture { name: "{number}-key.svg", svg: pages.key(entry.puzzle, number) },
   ]
 
+  if has_column {
+    last_time = previous.map(last => pages.LastTime {
+      solved: last.puzzle,
+      sheet_number: last.recipe.sheet_number(),
+    })
+
+    pictures.push(Picture {
+      name: "{number}-column.svg",
+      svg: pages.column(question, number, last_time),
+    })
+  }
+
+  pictures
+}
+
+// Adds a line to the output for each picture that it saves.
+fn save_pictures(folder: Path, pictures: [Picture], record_path: Path?, edit output: List<Text>) {
   io.make_folders(folder)
-  for (name, svg) in pictures {
+  for Picture { name, svg } in pictures {
     save_picture("{folder}/{name}", svg, record_path)
     output.push("Saved {name}")
   }
@@ -113,7 +131,8 @@ fn main() -> u8 {
     if at > 0 { output.push("") }
     output.append(text_for(entry, options.answer))
     if options.out is some(folder) {
-      save_pictures(folder.path(), entry, options.record?.path(), edit output) catch e {
+      pictures = pictures_for(entry, made.previous(at), options.is_series())
+      save_pictures(folder.path(), pictures, options.record?.path(), edit output) catch e {
         _ = failures.push_unique(e)
       }
     }

@@ -251,3 +251,38 @@ test "a record that can't be written fails the run" with scenarios {
     expect run.exit_code == 1 and run.stdout == "" and read_file("printed.txt") == "2x6-2"
   })
 }
+
+test "a series saves columns, each with the answer to the puzzle before it" with scenarios {
+  with_tool(() => {
+    write_file("printed.txt", "3x7-5 January\n2x6-2\n3x7-28\n3x7-29\n# Spring\n")
+    run = run_command("--pieces 3 --size 4 --seed 6 --count 2 --record printed.txt --out spring")
+
+    var last = Recipe { piece_count: 3, piece_size: 7, needs_stars: false, seed: 29 }
+    var printed = List<Text>()
+    for seed in [u64(7), 9] {
+      saved = ["puzzle", "key", "column"].map(kind => "Saved 3x4-{seed}-{kind}.svg\n")
+      printed.push(run_command("-n 4 -s {seed} --out plain").stdout + saved[2])
+      expect printed.last()?.ends_with(saved.join("")) == true
+      expect read_file("plain/3x4-{seed}-column.svg") is none
+      for name in ["3x4-{seed}-puzzle.svg", "3x4-{seed}-key.svg"] {
+        expect read_file("spring/{name}") == read_file("plain/{name}")
+      }
+
+      recipe = Recipe { ..last, piece_size: 4, seed }
+      last_time = pages.LastTime { solved: maker.make(last), sheet_number: last.sheet_number() }
+      expect read_file("spring/3x4-{seed}-column.svg")
+        == pages.column(maker.make(recipe).question, "3x4-{seed}", last_time)
+      last = recipe
+    }
+
+    expect run == CommandResult { stdout: printed.join("\n") }
+  })
+}
+
+test "the first column of all has no answer" with scenarios {
+  option = each("--count 1", "--record new.txt")
+  with_tool(() => {
+    expect run_command("-s 1 {option} --out spring").exit_code == 0
+    expect read_file("spring/3x7-1-column.svg")?.contains("Last time") == false
+  })
+}

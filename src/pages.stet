@@ -1,4 +1,4 @@
-// Lays out the puzzle and its key as SVG pages.
+// Lays out the puzzle, its key and its column as SVG pages.
 import markup
 import ./artwork { Tint }
 import ./grid
@@ -12,7 +12,29 @@ const margin = 36
 // The space between the edge of a mount and the stamps on it.
 const padding = 30
 
+// The space above a mount, and all the height that a mount takes apart from the room for its
+// stamps.
+const mount_gap = 14
+const mount_overhead = mount_gap + 2 * padding
+
 const mount_width = page_width - 2 * margin
+
+const column_width_mm = 130
+const column_height_mm = 190
+
+// A column is printed smaller than the other pages, so its words are set larger. These come to
+// about 8 and 9 points.
+const column_font_size = 16
+const heading_size = 18
+
+// The most room that last time's answer gets in a column, and how large its stamps may be, compared
+// with the puzzle's.
+const answer_height = 240
+const answer_ratio = 0.75
+
+const card: Literal = "#c9d1d9"
+const pale_card: Literal = "#f6f8fa"  // In gray, the pieces' tints are almost the shade of `card`.
+
 const plain_tint = Tint { paper: "#fffdf6", ink: "#7f9bb8" }
 const star_tint = Tint { paper: "#fffdf6", ink: "#a32638" }
 
@@ -27,14 +49,15 @@ const piece_tints = [
 pub fn puzzle(question: Question, sheet_number: Str) -> Text {
   var page = Page.new(wording.title)
   page.add_paragraph(wording.instructions(question))
-  stamps = question.sheet.map(cell => {
+  page.add_sheet(question.sheet, plain_stamps(question), 560)
+  page.finish(sheet_number)
+}
+
+fn plain_stamps(question: Question) -> List<Html> {
+  question.sheet.map(cell => {
     is_star = question.stars.has(cell)
     artwork.stamp(cell, is_star, if is_star { star_tint } else { plain_tint })
   })
-
-  page.add_sheet(question.sheet, stamps, 560)
-
-  page.finish(sheet_number)
 }
 
 pub fn key(solved: Puzzle, sheet_number: Str) -> Text {
@@ -55,6 +78,26 @@ pub fn key(solved: Puzzle, sheet_number: Str) -> Text {
   page.finish(sheet_number)
 }
 
+pub data LastTime { solved: Puzzle, sheet_number: Text }
+
+// A column always has the same size, so its puzzle gets whatever room the rest leaves.
+pub fn column(question: Question, sheet_number: Str, previous: LastTime?) -> Text {
+  height = page_width * column_height_mm / column_width_mm
+  var page = Page.new(wording.title)
+  page.add_paragraph(wording.instructions(question), column_font_size)
+  page.add_line("Sheet {sheet_number}", column_font_size)
+
+  var room = height - margin - page.y - mount_overhead
+  if previous is not none {
+    room -= mount_gap + line_height(heading_size) + mount_overhead + answer_height
+  }
+
+  scale = sheet_scale(question.sheet, room)
+  page.add_mounted(question.sheet, plain_stamps(question), scale, room)
+  if previous is some(last) { page.add_last_answer(last, scale * answer_ratio) }
+  page.svg(height, "{column_width_mm}mm", "{column_height_mm}mm")
+}
+
 // A page is filled from the top, and `y` is how much of it has been used.
 type Page { title: Text, parts: List<Html> = [], y: Int = 0 }
 
@@ -67,22 +110,58 @@ fn Page.new(title: Str) -> Page {
 
 fn Page.add_line(edit self, text: Str, font_size: Int) {
   @parts.push(label(text, font_size, page_width / 2, @y + font_size))
-  @y += font_size * 3 / 2
+  @y += line_height(font_size)
 }
 
+fn line_height(font_size: Int) -> Int { font_size * 3 / 2 }
+
 // The first line is larger than the rest.
-fn Page.add_paragraph(edit self, lines: [Text]) {
+fn Page.add_paragraph(edit self, lines: [Text], font_size: Int = 14) {
   for at, line in lines {
-    @add_line(line, if at == 0 { 17 } else { 14 })
+    @add_line(line, if at == 0 { 17 } else { font_size })
   }
 }
 
+fn sheet_scale(sheet: [grid.Cell], max_height: Int) -> F64 {
+  artwork.scale_to_fit(grid.bounds(sheet), mount_width - 2 * padding, max_height)
+}
+
 fn Page.add_sheet(edit self, sheet: [grid.Cell], drawing: [Html], max_height: Int) {
-  box = grid.bounds(sheet)
-  scale = artwork.scale_to_fit(box, mount_width - 2 * padding, max_height)
-  height = artwork.scaled_height(box, scale)
-  top = @add_mount(height)
-  @parts.push(artwork.centered(drawing, box, scale, page_width / 2, top + height / 2))
+  scale = sheet_scale(sheet, max_height)
+  @add_mounted(sheet, drawing, scale, artwork.scaled_height(grid.bounds(sheet), scale))
+}
+
+// Puts the drawing of a sheet in the middle of a mount that has this much room.
+fn Page.add_mounted(
+  edit self,
+  sheet: [grid.Cell],
+  drawing: [Html],
+  scale: F64,
+  height: Int,
+  color: Literal = card,
+) {
+  top = @add_mount(height, color)
+  @parts.push(
+    artwork.centered(drawing, grid.bounds(sheet), scale, page_width / 2, top + height / 2)
+  )
+}
+
+fn Page.add_last_answer(edit self, last: LastTime, max_scale: F64) {
+  (question, answer) = (last.solved.question, last.solved.answer)
+  var drawing = List<Html>()
+  for at, piece in answer {
+    for cell in piece {
+      is_star = question.stars.has(cell)
+      drawing.push(artwork.lettered_stamp(cell, is_star, piece_tints[at], wording.letter(at)))
+    }
+  }
+
+  drawing.push(artwork.tear_lines(tears.tears(answer)))
+
+  @y += mount_gap
+  @add_line("Last time's answer: Sheet {last.sheet_number}", heading_size)
+  scale = min(sheet_scale(question.sheet, answer_height), max_scale)
+  @add_mounted(question.sheet, drawing, scale, answer_height, pale_card)
 }
 
 // Shows the pieces apart and at one scale, each the same way up as it was in the sheet.
@@ -115,11 +194,11 @@ fn Page.add_separated_pieces(edit self, solved: Puzzle, drawings: [List<Html>]) 
 fn caption_baseline(line: Int) -> Int { 24 + 17 * line }
 
 // Adds a card for stamps to lie on, with this much room inside. Returns where that room starts.
-fn Page.add_mount(edit self, height: Int) -> Int {
-  top = @y + 14
+fn Page.add_mount(edit self, height: Int, color: Literal = card) -> Int {
+  top = @y + mount_gap
   @y = top + height + 2 * padding
   @parts.push("""
-    <rect x="{margin}" y="{top}" width="{mount_width}" height="{@y - top}" rx="6" fill="#c9d1d9"/>
+    <rect x="{margin}" y="{top}" width="{mount_width}" height="{@y - top}" rx="6" fill="{color}"/>
 
     """)
   top + padding
@@ -129,8 +208,13 @@ fn Page.finish(edit self, sheet_number: Str) -> Text {
   @y += 12
   @add_line("Sheet {sheet_number}", 11)
   height = @y + margin / 2
+  @svg(height, "{page_width}", "{height}")
+}
+
+// `height` is in the page's own units, which are scaled to the size that it's shown at.
+fn Page.svg(self, height: Int, shown_width: Str, shown_height: Str) -> Text {
   svg: Html = """
-    <svg xmlns="http://www.w3.org/2000/svg" xmlns:xlink="http://www.w3.org/1999/xlink" width="{page_width}" height="{height}" viewBox="0 0 {page_width} {height}" font-family="Georgia, Times New Roman, serif" text-anchor="middle">
+    <svg xmlns="http://www.w3.org/2000/svg" xmlns:xlink="http://www.w3.org/1999/xlink" width="{shown_width}" height="{shown_height}" viewBox="0 0 {page_width} {height}" font-family="Georgia, Times New Roman, serif" text-anchor="middle">
     <title>{@title}</title>
     {artwork.designs()}
     <rect width="{page_width}" height="{height}" fill="#fff"/>

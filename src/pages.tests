@@ -21,7 +21,7 @@ test "the puzzle shows the sheet and its stars, and no hint of the pieces" (
   [stamps] = drawings(svg) else panic("expected one drawing")
   expect stamps.map(stamp => stamp.cell) == grid.in_reading_order(question.sheet)
   expect stamps.filter(stamp => stamp.is_star).map(stamp => stamp.cell) == question.stars
-  expect Set.of(stamps.map(stamp => (stamp.is_star, stamp.paper, stamp.ink))).size
+  expect Set.of(stamps.map(stamp => (stamp.is_star, stamp.paper, stamp.ink, stamp.letter))).size
     == if question.stars.is_empty() { 1 } else { 2 }
   expect svg.contains("exactly one star") == not question.stars.is_empty()
 }
@@ -161,7 +161,7 @@ test "the stamps stay on the page, and the pieces and the words stay apart" {
 }
 
 // The maker prefers compact sheets, so it would seldom offer one like these.
-test "very wide and very tall sheets fit too" {
+fn each_long_puzzle() -> Puzzle {
   pose = each(grid.Pose.upright, :right)
 
   // Each piece is a long, shallow step, which fits against the end of the one before.
@@ -171,8 +171,10 @@ test "very wide and very tall sheets fit too" {
   })
 
   var rng = random.new(1)
-  expect_tidy_pages(puzzles.from_pieces(pieces, edit rng))
+  puzzles.from_pieces(pieces, edit rng)
 }
+
+test "very wide and very tall sheets fit too" { expect_tidy_pages(each_long_puzzle()) }
 
 test "long captions don't run together in narrow columns" {
   expect_tidy_pages(maker.make(Recipe {
@@ -199,4 +201,53 @@ test "a caption for each pose fits beside one for each other" {
   }
 
   panic("only {pairs.size} pairs of poses were made")
+}
+
+fn expect_good_column(question: Question, previous: Puzzle) {
+  number = "4x16-stars-{u64.max_value()}"
+  last_number = "4x16-stars-{u64.max_value() - 1}"
+  words = [copy wording.title] + wording.instructions(question) + ["Sheet {number}"]
+
+  alone = column(question, number, none)
+  expect drawings(alone) == drawings(puzzle(question, number))
+  expect svg_reader.read(alone).labels.map(label => label.text) == words
+
+  both = column(question, number, LastTime { solved: previous, sheet_number: last_number })
+  picture = svg_reader.read(both)
+  [asked, answered] = picture.drawings else panic("expected two drawings")
+  expect asked.stamps == drawings(alone)[0]
+  expect picture.labels.map(label => label.text)
+    == words + ["Last time's answer: Sheet {last_number}"]
+
+  heading = picture.labels[words.size].area
+  expect asked.area().bottom < heading.top and heading.bottom < answered.area().top
+  expect answered.scale < asked.scale
+
+  // The answer is the key's whole sheet, with letters.
+  keyed = svg_reader.read(key(previous, last_number)).drawings[0]
+  expect answered.stamps.map(stamp => svg_reader.Stamp { ..stamp, letter: none }) == keyed.stamps
+  expect answered.lines == keyed.lines
+  for at, piece in previous.answer {
+    lettered = answered.stamps.filter(stamp => stamp.letter == "{Char("ABCD"[at])}")
+    expect lettered.map(stamp => stamp.cell) == piece
+  }
+
+  for svg in [alone, both] {
+    expect svg.lines()[0].contains(` width="130mm" height="190mm" `)
+    expect svg_reader.read(svg).drawings[0].lines.is_empty()
+    expect_tidy(svg)
+  }
+}
+
+test "a column shows its puzzle above last time's answer, and both fit at every size" {
+  set_time_limit(120s)
+  sample = samples.each_puzzle()
+  small = maker.make(Recipe { piece_count: 2, piece_size: 4, needs_stars: true, seed: 1 })
+  expect_good_column(sample.question, small)
+  expect_good_column(small.question, sample)
+  expect_good_column(sample.question, sample)
+}
+
+test "very wide and very tall sheets fit in a column together" {
+  expect_good_column(each_long_puzzle().question, each_long_puzzle())
 }

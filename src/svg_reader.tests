@@ -22,7 +22,7 @@ fn width_of(letter: u8) -> Int {
     'A'..='Z' => capital_widths[letter - 'A']
     'a'..='z' => small_widths[letter - 'a']
     '0'..='9' => 64
-    ' ' | ',' | '.' => 32
+    ' ' | ',' | '.' | '\'' => 32
     '-' | ':' => 34
     else => panic("the width of {Char(letter)} isn't known")
   }
@@ -43,7 +43,7 @@ pub fn Area.overlaps(self, other: Area) -> Bool {
   @left < other.right and other.left < @right and @top < other.bottom and other.top < @bottom
 }
 
-pub data Stamp { cell: Cell, is_star: Bool, paper: Text, ink: Text }
+pub data Stamp { cell: Cell, is_star: Bool, paper: Text, ink: Text, letter: Text? = none }
 
 pub data Label { text: Text, area: Area }
 
@@ -140,12 +140,12 @@ fn read_mount(element: Str) -> Area {
 }
 
 // Every text is centered on its x. Its area has a space at each end, so that two can't read as one.
-fn read_label(element: Str) -> Label {
-  text = (element.cut('>').1 else panic("no text")).cut('<').0
+fn read_label(element: Str, spacing: Str = " ") -> Label {
+  text = (element.cut('>').1 else panic("no text")).cut('<').0.replace("&#39;", "'")
   x = number(attribute(element, "x"))
   baseline = number(attribute(element, "y"))
   size = number(attribute(element, "font-size"))
-  half = F64(" {text} ".bytes.sum(letter => width_of(letter))) / 100.0 * size / 2.0
+  half = F64("{spacing}{text}{spacing}".bytes.sum(letter => width_of(letter))) / 100.0 * size / 2.0
   Label {
     text,
     area: Area {
@@ -157,10 +157,38 @@ fn read_label(element: Str) -> Label {
   }
 }
 
+// Reads the letter or the star that's drawn on top of a stamp.
+fn Stamp.add_mark(edit self, element: Str) {
+  if @letter is not none { panic("a letter is hidden") }
+  if attribute(element, "fill") == (if @is_star { @ink } else { @paper }) {
+    panic("a mark can't be seen")
+  }
+
+  (x, y) = (@cell.x * stamp_side, @cell.y * stamp_side)
+  if element.starts_with("<polygon") {
+    if attribute(element, "transform") != "translate({x} {y})" { panic("a star is off its stamp") }
+    @is_star = true
+  } else {
+    label = read_label(element, spacing: "")
+    square = Area {
+      left: F64(x),
+      top: F64(y),
+      right: F64(x + stamp_side),
+      bottom: F64(y + stamp_side),
+    }
+
+    if not square.holds(label.area) { panic("a letter is off its stamp") }
+    @letter = label.text
+  }
+}
+
 fn read_page(head: Str) -> Area {
-  width = attribute(head, "width")
-  height = attribute(head, "height")
-  if attribute(head, "viewBox") != "0 0 {width} {height}" { panic("the view isn't the page") }
+  view = attribute(head, "viewBox")
+  ["0", "0", width, height] = view.words().list() else panic("the view isn't the page")
+  shown = "{attribute(head, "width")} {attribute(head, "height")}"
+  is_column =
+    shown == "130mm 190mm" and (number(width) * 190.0 / 130.0 - number(height)).abs() < 1.0
+  if shown != "{width} {height}" and not is_column { panic("the view isn't the page") }
   if attribute(head, "text-anchor") != "middle" { panic("the text isn't centered") }
   Area { left: 0.0, top: 0.0, right: number(width), bottom: number(height) }
 }
@@ -182,6 +210,12 @@ pub fn read(svg: Str) -> Picture {
   for element in body.lines()[1..] {
     tag = element.cut(' ').0
     last = picture.drawings.size - 1
+    if previous == "<use" and tag is "<polygon" | "<text" {
+      edit stamps = picture.drawings[last].stamps
+      stamps[stamps.size - 1].add_mark(element)
+      continue
+    }
+
     match tag {
       "<g" => picture.drawings.push(read_group(element))
       "<use" => {

@@ -29,5 +29,5 @@ with open("unread.txt") as record:
     numbers = record.read().splitlines()
 assert len(numbers) == 60
 assert set(os.listdir("series")) == {
-    f"{number}-{kind}.svg" for number in numbers for kind in ["puzzle", "key"]
+    f"{number}-{kind}.svg" for number in numbers for kind in ["puzzle", "key", "column"]
 }

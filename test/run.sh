@@ -25,5 +25,10 @@ for pieces in 2 3 4; do
   done
 done
 
+# The largest column has the largest sheet twice.
+"$PROGRAM" --pieces 4 --size 16 --seed 1 --count 2 --record used --out pictures > printed
+expect_equal "the largest column" "$(count pictures/4x16-2-column.svg 'ship|star|blank')" 128
+"$PROGRAM" --stars --seed 1 --count 2 --record used --out pictures > printed
+
 # A browser shows nothing of an SVG file that isn't well-formed XML.
 python3 -c 'import sys, xml.dom.minidom as dom; [dom.parse(f) for f in sys.argv[1:]]' pictures/*.svg
