@@ -1,4 +1,5 @@
 // Squares on a grid, and the shapes that they make. A shape is a list of cells, in any order.
+import ./proofs/geometry
 import ./rules
 
 // As on a page, y grows downward.
@@ -110,17 +111,32 @@ pub fn find_motion(from: [Cell], to: [Cell]) -> Motion? {
 // hundreds of others, so this tries just one slide for each pose, where `find_motion` tries many.
 pub fn is_same_shape(from: [Cell], to: [Cell]) -> Bool {
   require not from.is_empty(), not to.is_empty()
+  claim if result { rules.same_shape(from, to) }
+  claim if rules.holds_together(from) and rules.same_shape(from, to) { result }
 
-  target = first_cell(to, :upright)
-  for pose in Pose.all {
-    motion = Motion.between(first_cell(from, pose), target, pose)
-    if not from.all(cell => to.has(motion.apply(cell))) { continue }
+  for at, pose in Pose.all {
+    invariant every tried in Pose.all[..at] { not geometry.slides_onto(tried, from, to) }
 
-    moved = motion.move(from)
-    if to.all(cell => moved.has(cell)) { return true }
+    if slides_onto(pose, from, to) { return true }
+  }
+
+  proof if rules.holds_together(from) and rules.same_shape(from, to) {
+    geometry.copies_match(from, from, to, from[0])
   }
 
   false
+}
+
+fn slides_onto(pose: Pose, from: [Cell], to: [Cell]) -> Bool {
+  require not from.is_empty(), not to.is_empty()
+  claim if result { rules.same_shape(from, to) }
+  claim if geometry.slides_onto(pose, from, to) { result }
+
+  motion = Motion.between(first_cell(from, pose), first_cell(to, :upright), pose)
+  if not from.all(cell => to.has(motion.apply(cell))) { return false }
+
+  moved = motion.move(from)
+  to.all(cell => moved.has(cell))
 }
 
 // Returns the cell that comes first in reading order when the shape is in this pose.

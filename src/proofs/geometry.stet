@@ -209,6 +209,10 @@ pub spec fn lays_on(pose: Pose, from: Cell, to: Cell, piece: [Cell], other: [Cel
     }
 }
 
+pub spec fn slides_onto(pose: Pose, piece: [Cell], other: [Cell]) -> Bool {
+  any from: Cell, to: Cell { lays_on(pose, from, to, piece, other) }
+}
+
 proof fn order_stays_on_one_side(order: [Cell], is_in: fn(Cell) -> Bool) {
   require is_built_up(order)
   require every a in order {
