@@ -1,7 +1,9 @@
 // Chooses the puzzles for a regular column, which mustn't repeat itself.
 import ./grid { Cell }
 import ./maker { Recipe }
+import ./proofs/counting
 import ./puzzles { Puzzle }
+import ./rules
 
 pub type Count = Int where 1 <= it <= 60
 
@@ -9,6 +11,8 @@ const max_passed_in_a_row = 1000
 
 // A puzzle, with the recipe that makes it.
 pub type Entry { pub readonly recipe: Recipe, pub readonly puzzle: Puzzle }
+  claim @puzzle == maker.make(@recipe)
+  claim @puzzle.question.sheet.size == stamp_count(@recipe)
 
 pub fn Entry.new(recipe: Recipe) -> Entry { Entry { recipe, puzzle: maker.make(recipe) } }
 
@@ -27,21 +31,59 @@ pub RanOut is Shown {
   }
 }
 
+spec fn repeats_sheet(puzzle: Puzzle, earlier: Puzzle) -> Bool {
+  rules.same_shape(puzzle.question.sheet, earlier.question.sheet)
+}
+
+// All of a puzzle's pieces have the shape of its first.
+spec fn repeats_piece(puzzle: Puzzle, earlier: Puzzle) -> Bool {
+  puzzle.answer.first() is some(piece)
+    and earlier.answer.first() is some(other)
+    and rules.same_shape(piece, other)
+}
+
+spec fn repeats_record(puzzle: Puzzle, recorded: [Recipe]) -> Bool {
+  any earlier: Entry {
+    recorded.has(earlier.recipe) and repeats_sheet(puzzle, earlier.puzzle)
+  }
+}
+
+spec fn Series.has_new_sheets(self, recorded: [Recipe]) -> Bool {
+  (every entry in @entries { not repeats_record(entry.puzzle, recorded) })
+    and every j in 0..@entries.size {
+      every i in 0..j { not repeats_sheet(@entries[j].puzzle, @entries[i].puzzle) }
+    }
+}
+
+spec fn Series.changes_pieces(self) -> Bool {
+  (if @entries.first() is some(entry) and @last_recorded is some(last) {
+    not repeats_piece(entry.puzzle, last.puzzle)
+  })
+    and every at in 1..@entries.size {
+      not repeats_piece(@entries[at].puzzle, @entries[at - 1].puzzle)
+    }
+}
+
 // Tries each seed in turn, from the first recipe's, for puzzles that can follow the recorded ones.
 pub fn choose(first: Recipe, count: Count, recorded: [Recipe]) -> Series {
-  // A large puzzle can take seconds to make, and only a sheet with as many stamps can be repeated.
-  var sheets = recorded
-    .filter(recipe => stamp_count(recipe) == stamp_count(first))
-    .map(recipe => maker.make(recipe).question.sheet)
+  claim if succeeds { result.entries.size == count }
+  claim if succeeds { result.last_recorded?.recipe == recorded.last() }
+  claim if succeeds { result.has_new_sheets(recorded) and result.changes_pieces() }
 
+  var sheets = sheets_of_size(stamp_count(first), recorded)
   var series = Series { last_recorded: recorded.last().map(recipe => Entry(recipe)), entries: [] }
   var passed_in_a_row = 0
   for seed in first.seed..=u64.max_value() {
+    invariant series.has_new_sheets(recorded) and series.changes_pieces()
+    invariant has_sheets_of_size(sheets, stamp_count(first), recorded)
+    invariant every chosen in series.entries { sheets.has(chosen.puzzle.question.sheet) }
+
     entry = Entry(Recipe { ..first, seed })
     if is_passed_over(entry.puzzle, sheets, series.previous(series.entries.size)) {
       passed_in_a_row += 1
       if passed_in_a_row == max_passed_in_a_row { break }
     } else {
+      proof other_sizes_are_no_repeats(entry.puzzle, sheets, recorded)
       passed_in_a_row = 0
       sheets.push(entry.puzzle.question.sheet)
       series.entries.push(entry)
@@ -52,9 +94,44 @@ pub fn choose(first: Recipe, count: Count, recorded: [Recipe]) -> Series {
   fail RanOut { found: series.entries.size, wanted: count }
 }
 
+spec fn has_sheets_of_size(sheets: [List<Cell>], size: Int, recorded: [Recipe]) -> Bool {
+  every earlier: Entry {
+    if recorded.has(earlier.recipe) and stamp_count(earlier.recipe) == size {
+      sheets.has(earlier.puzzle.question.sheet)
+    }
+  }
+}
+
+// A large puzzle can take seconds to make, so this makes only those that could be repeated.
+fn sheets_of_size(size: Int, recorded: [Recipe]) -> List<List<Cell>> {
+  claim has_sheets_of_size(result, size, recorded)
+
+  recorded
+    .filter(recipe => stamp_count(recipe) == size)
+    .map(recipe => maker.make(recipe).question.sheet)
+}
+
+proof fn other_sizes_are_no_repeats(puzzle: Puzzle, sheets: [List<Cell>], recorded: [Recipe]) {
+  require has_sheets_of_size(sheets, puzzle.question.sheet.size, recorded)
+  require every sheet in sheets { not rules.same_shape(puzzle.question.sheet, sheet) }
+  claim not repeats_record(puzzle, recorded)
+
+  prove every earlier: Entry {
+    if repeats_sheet(puzzle, earlier.puzzle) {
+      puzzle.question.sheet.size == stamp_count(earlier.recipe)
+    }
+  } by {
+    counting.same_shapes_are_as_large(puzzle.question.sheet, earlier.puzzle.question.sheet)
+  }
+}
+
 fn stamp_count(recipe: Recipe) -> Int { recipe.piece_count * recipe.piece_size }
 
 fn is_passed_over(puzzle: Puzzle, earlier_sheets: [List<Cell>], previous: Entry?) -> Bool {
+  claim result
+    or every earlier in earlier_sheets { not rules.same_shape(puzzle.question.sheet, earlier) }
+  claim if previous is some(last) and repeats_piece(puzzle, last.puzzle) { result }
+
   is_nearly_a_rectangle(puzzle.question.sheet)
     or (previous is some(last) and grid.is_same_shape(puzzle.answer[0], last.puzzle.answer[0]))
     or earlier_sheets.any(earlier => grid.is_same_shape(puzzle.question.sheet, earlier))

@@ -50,7 +50,7 @@ proof fn same_cells_are_as_many(a: [Cell], b: [Cell]) {
   pigeonhole(b, cell => cell, a)
 }
 
-proof fn same_shapes_are_as_large(a: [Cell], b: [Cell]) {
+pub proof fn same_shapes_are_as_large(a: [Cell], b: [Cell]) {
   require rules.same_shape(a, b), a.all_distinct(cell => cell), b.all_distinct(cell => cell)
   claim a.size == b.size
 
