@@ -116,12 +116,23 @@ fn choose_and_record(first: Recipe, count: series.Count, path: Path) -> Series {
   recorded else panic("an update that succeeds has chosen a series")
 }
 
+spec fn has_saved_any_record() -> Bool {
+  any cli.read<Options>(_, _, _, _, _) returned options {
+    options.record is none or io.update returned _
+  }
+}
+
 fn main() -> u8 {
   // A print ends the program if its reader has left, so every file is saved before the first one.
   claim before io.save(_, _) { Console.print never called }
   claim before io.update(_, _, _, _) { Console.print never called }
   claim never uses files except [io.make_folders, io.is_same_file, io.save, io.update]
   claim never uses Stdout except [Console.print, io.write_stdout, cli.read, cli.report]
+
+  // With a record, no puzzle gets out until the record has been saved.
+  claim before io.save(_, _) { has_saved_any_record() }
+  claim before Console.print(_) { has_saved_any_record() }
+  claim before io.write_stdout(_) { has_saved_any_record() }
 
   options = cli.read<Options>("tear") catch e { return cli.report(e) }
   made = make_puzzles(options) catch e { return io.report(1, "tear: {e}") }

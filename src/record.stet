@@ -40,6 +40,8 @@ fn parse_number(number: [u8]) -> Recipe? {
 
 // Returns the record with a line for each of these recipes at its end.
 pub fn extended(contents: [u8], recipes: [Recipe]) -> List<u8> {
+  claim result.starts_with(contents)
+
   var longer = copy contents
   if not contents.is_empty() and not contents.ends_with("\n") { longer.push('\n') }
   for recipe in recipes { longer.extend("{recipe.sheet_number()}\n") }
