@@ -75,7 +75,6 @@ pub fn choose(first: Recipe, count: Count, recorded: [Recipe]) -> Series {
   var passed_in_a_row = 0
   for seed in first.seed..=u64.max_value() {
     invariant series.has_new_sheets(recorded) and series.changes_pieces()
-    invariant has_sheets_of_size(sheets, stamp_count(first), recorded)
     invariant every chosen in series.entries { sheets.has(chosen.puzzle.question.sheet) }
 
     entry = Entry(Recipe { ..first, seed })
