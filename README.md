@@ -26,15 +26,52 @@ Build it with `stet release -o out/tear`. Then:
 | `-s`, `--seed N` | Makes the same puzzle each time. Each run prints the options that repeat it. |
 | `--answer` | Prints the answer too. |
 | `-o`, `--out FOLDER` | Saves two pictures, such as `3x7-stars-1-puzzle.svg` and `3x7-stars-1-key.svg`. |
+| `--count N` | Makes a series of 1 to 60 puzzles, in which no sheet repeats. |
+| `--record FILE` | Makes a series that follows the sheets in this file, and adds its numbers there. |
 
 The key tints the pieces, marks the tears and shows the pieces apart. Most puzzles take well under a
 second, but four pieces of 15 or 16 stamps with `--stars` can take 15 seconds or more. The exit code
-is 2 for a wrong option, 1 if a picture can't be saved, and 101 if the text can't be written, or 141
-if it's sent to a closed pipe. The pictures are saved before anything is printed.
+is 2 for a wrong option, 1 if a series fails or a picture can't be saved, and 101 if the text can't
+be written, or 141 if it's sent to a closed pipe. The record is saved first, then the pictures, and
+only then is anything printed.
+
+## A regular column
+
+    out/tear --record printed.txt --out march             # the next puzzle
+    out/tear --record printed.txt --count 12 --out year   # the next twelve
+
+Either `--count` or `--record` makes a series. It tries the given seed, or a random one, and then
+each next seed. Each makes the puzzle that it would alone, which is passed over if:
+- its sheet has the outline of any earlier one in the record or the series, even turned or flipped;
+- its pieces have the shape of the previous puzzle's, whose answer is printed beside it; or
+- its sheet is only one or two stamps short of a rectangle.
+
+The series runs out if 1,000 seeds in a row are passed over, or there are no more seeds. Larger
+pieces give more sheets.
+
+With `--out`, each puzzle gets a third picture, such as `3x7-1-column.svg`, which is 130 mm wide and
+190 mm high. It has the puzzle, and below it the answer to the previous one, if there was one, with
+a letter on every stamp.
+
+The record is text that you can edit. Each line has a sheet number, and then perhaps a space and a
+note. Blank lines and lines that start with `#` are ignored, and a missing record is made.
+
+    # Printed so far
+    3x7-5 January
+    4x9-stars-12 February, a hard one
+
+If a series runs out, or its record has any other line or can't be read or written, nothing is
+printed or saved. But a run that's cut short, or whose disk fails just as the record is replaced,
+may have recorded puzzles that it never printed.
+
+Each run makes the record's last puzzle again, and all those with as many stamps as the new ones.
+For 500 default puzzles that takes about a tenth of a second, but a large puzzle takes as long as it
+first did.
 
 ## How sure it is
 The rules are defined in src/rules.stet, and the claims about a puzzle are on `Puzzle`, in
 src/puzzles.stet. They cover any puzzle that's made, and stop before it's turned into text or SVG.
+Those about a series are in src/series.stet, and suppose that each recorded number makes a puzzle.
 
 **Proved:**
 - The search misses no way to divide a sheet into pieces that hold together and have the same shape,
@@ -44,8 +81,14 @@ src/puzzles.stet. They cover any puzzle that's made, and stop before it's turned
   order, so their order can't hint at the answer.
 - The list of an answer's tears has every perforation between two pieces, and no other. Drawing them
   in the key is only tested.
-- A closed pipe on standard output, as after `| head`, can't stop the program while a picture is
-  still to be saved. That it saves both pictures is only tested.
+- A closed pipe on standard output, as after `| head`, can't stop the program while a picture or
+  the record is still to be saved. That it saves all the pictures is only tested.
+- A series that doesn't run out has as many puzzles as were asked for, and each is the one that its
+  options and seed make alone. None repeats an earlier sheet or the previous puzzle's piece, even
+  turned or flipped. Reading the earlier numbers from the record is only tested.
+- With `--record`, no puzzle is printed and no picture is saved until the record has been saved.
+  Adding numbers to a record's text keeps every byte that it had. That this text is what's saved,
+  and that it has the right numbers, is only tested.
 
 **Checked on every puzzle.** It's proved that no puzzle gets past these checks unless:
 - Its sheet holds together.
@@ -70,3 +113,9 @@ src/puzzles.stet. They cover any puzzle that's made, and stop before it's turned
 - That the stamps stay on the page, and that the pieces and the words stay apart. The words are
   measured with the widths of Times New Roman and of DejaVu Serif, a wide font that often stands in
   for a missing one. Georgia, which the pages ask for first, hasn't been measured.
+- That a series passes over near rectangles, passes over nothing that it shouldn't, and runs out
+  just when it should. It's compared with a slow, plain model.
+- That the record keeps its lines through a kill, a power cut, a failing disk, a second run at the
+  same time, and a picture with the same name.
+- That a column shows the right puzzle and answer, and that they fit, even for very long sheets.
+- That sheet numbers make the same puzzles as in earlier versions. About 280 of them are checked.
