@@ -1,14 +1,20 @@
 # Notes
 
 ## Open questions about the spec
-None.
+- With `--face-up`, should a seed be passed over if its stars only rule out divisions that need a
+  flip, as those of 3x7-17 do? The ticket doesn't list that reason, but such stars break rule 5, and
+  the seed has to keep them. So it's passed over, which makes `--stars --face-up` puzzles scarcer.
+- With `--face-up`, should the key's count of the ways that the stars rule out leave out those that
+  need a flip? The ticket doesn't change the key, so they're still counted. 4x6-stars-15 says 3, of
+  which just 1 is face up.
 
 ## Rules that must always hold
 1. The pieces in the key use every stamp of the sheet, and none twice.
 2. Every piece holds together along its perforations, and not just at a corner.
 3. All the pieces are the same shape, once they're turned or flipped.
 4. There's exactly one way to tear the sheet that meets the printed conditions, and the key shows it.
-5. Stars appear only if the sheet needs them, and then each piece has exactly one.
+5. Stars appear only if the sheet needs them under the printed conditions, and then each piece has
+   exactly one.
 6. No sheet can be solved with a single straight tear.
 7. The puzzle doesn't give its answer away, except to someone who runs this program with its number.
 8. The sheet itself holds together, and every star is on it.
@@ -17,7 +23,9 @@ None.
 10. With `--record`, every new puzzle that's printed or saved is in the record, and the record never
     loses a line, even if the run is cut short.
 11. A sheet number always makes the same puzzle, alone or in a series. A record has only numbers, so
-    this has to hold from one version of the program to the next.
+    this has to hold from one version of the program to the next. `--face-up` changes only the
+    printed condition, and not the sheet, the stars or the answer.
+12. With `--face-up`, every piece of the answer can be laid on every other without flipping it.
 
 ## Other rules
 - A sheet is rejected if a straight tear divides it equally, even one that the stars would rule out.
@@ -37,7 +45,13 @@ None.
 - `--out` makes its folder if that's missing, and replaces pictures that have the same sheet number.
 - If a picture can't be saved, the puzzle is still printed, and a picture that was saved is kept.
 - A series passes over a sheet that's one or two stamps short of the smallest rectangle around it.
-- A series runs out once 1,000 seeds in a row have been passed over, or the largest has been tried.
+- A series or a `--face-up` run runs out once 1,000 seeds in a row have been passed over, for any mix
+  of reasons, or the largest has been tried.
+- `--face-up` passes over a puzzle whose answer needs a flip. A piece that's its own mirror image
+  never needs one, and the key's captions then speak only of moves and turns.
+- `--face-up` alone isn't a series, so it saves no column and accepts a near rectangle.
+- With `--face-up`, a mirror image of an earlier sheet or of the previous piece is still a repeat,
+  and last time's answer is shown even if it has a flipped piece.
 - A series that runs out, or whose record is wrong or can't be read or written, prints no puzzle,
   saves no picture and leaves the record as it was. A missing record then stays missing.
 - A picture that can't be saved stops the rest of that puzzle's pictures, but not other puzzles'.
