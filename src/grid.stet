@@ -6,15 +6,15 @@ import ./rules
 pub data Cell { x: Int, y: Int }
 
 // The eight ways to put a shape down. A flip swaps left and right, and comes before the turn.
-pub table Pose  | description: Str {
-  upright       | "moved along"
-  right         | "turned right"
-  half          | "turned halfway"
-  left          | "turned left"
-  flipped       | "flipped left to right"
-  flipped_right | "flipped left to right, then turned right"
-  flipped_half  | "flipped top to bottom"
-  flipped_left  | "flipped left to right, then turned left"
+pub table Pose  | is_face_up: Bool | description: Str {
+  upright       | true             | "moved along"
+  right         | true             | "turned right"
+  half          | true             | "turned halfway"
+  left          | true             | "turned left"
+  flipped       | false            | "flipped left to right"
+  flipped_right | false            | "flipped left to right, then turned right"
+  flipped_half  | false            | "flipped top to bottom"
+  flipped_left  | false            | "flipped left to right, then turned left"
 }
 
 // Turns or flips a cell around (0, 0).
@@ -105,6 +105,13 @@ pub fn find_motion(from: [Cell], to: [Cell]) -> Motion? {
   }
 
   none
+}
+
+// Whether one shape can be laid on the other without flipping it.
+pub fn turns_onto(from: [Cell], to: [Cell]) -> Bool {
+  require not from.is_empty()
+
+  find_motion(from, to) is some(motion) and motion.pose.is_face_up
 }
 
 // Whether one shape can be turned or flipped to match the other. A series compares each sheet with

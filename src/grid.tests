@@ -34,14 +34,35 @@ test "a copy is the same shape, however it lies" (pose: Pose, dx: i8, dy: i8) {
   expect is_same_shape(shape, Motion { pose, dx, dy }.move(shape).reversed())
 }
 
-test "two shapes that fit in 3 by 3 are the same just if the model says so" {
+fn shapes_in_3_by_3() -> List<List<Cell>> {
   square = cells_of("###/###/###")
-  shapes =
-    List.filled_by(511, at => square.filter(cell => (((at + 1) >> (3 * cell.y + cell.x)) & 1) == 1))
+  List.filled_by(511, at => square.filter(cell => (((at + 1) >> (3 * cell.y + cell.x)) & 1) == 1))
+}
+
+test "two shapes that fit in 3 by 3 are the same just if the model says so" {
+  shapes = shapes_in_3_by_3()
   outlines = shapes.map(shape => model.shape_of(shape))
   for i, one in shapes {
     for j, other in shapes {
       expect is_same_shape(one, other) == (outlines[i] == outlines[j])
+    }
+  }
+}
+
+test "a flipped copy can't be turned to match, unless the shape is its own mirror image" {
+  pose = each(Pose.all)
+  motion = Motion { pose, dx: 5, dy: -2 }
+  (lopsided, mirrored) = (cells_of(each("#./#./##", ".##/##.")), cells_of(each("###/.#.", "#./##")))
+  expect turns_onto(lopsided, motion.move(lopsided)) == not pose.description.contains("flipped")
+  expect turns_onto(mirrored, motion.move(mirrored))
+}
+
+test "a shape that fits in 3 by 3 turns onto another just if the model says so" {
+  set_time_limit(120s)
+  shapes = shapes_in_3_by_3()
+  for one in shapes {
+    for other in shapes {
+      expect turns_onto(one, other) == model.is_face_up([one, other])
     }
   }
 }

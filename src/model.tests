@@ -33,6 +33,19 @@ fn views_of(cells: [Cell]) -> List<List<(Int, Int)>> {
 // Returns a value that two shapes share just if one can be turned or flipped to match the other.
 pub fn shape_of(cells: [Cell]) -> List<(Int, Int)> { views_of(cells).sorted()[0] }
 
+// Whether every piece can be slid onto the first, after some number of quarter turns.
+pub fn is_face_up(pieces: [List<Cell>]) -> Bool {
+  pieces.all(piece => {
+    var turned = copy piece
+    for _ in 0..4 {
+      if is_slid_copy(turned, pieces[0]) { return true }
+      turned = turned.map(cell => Cell { x: cell.y, y: -cell.x })
+    }
+
+    false
+  })
+}
+
 // Returns every connected piece of this size that has the first of the cells.
 fn first_pieces(cells: [Cell], size: Int) -> List<List<Cell>> {
   var pieces: List<List<Cell>> = [[cells[0]]]
