@@ -14,6 +14,7 @@ fn expect_good_puzzle(recipe: Recipe, puzzle: Puzzle, all: [Division]) {
   expect question.stars.size == if all.size == 1 { 0 } else { recipe.piece_count }
   expect not recipe.needs_stars or all.size > 1
   expect model.flaws(puzzle.answer) == []
+  expect (puzzle.face_up() is not none) == model.can_be_face_up(puzzle.answer, all)
 }
 
 // The model is too slow for larger pieces.
@@ -56,6 +57,25 @@ test "a large sheet has the same number of divisions from every side" {
     sheet = grid.in_reading_order(puzzle.question.sheet.map(cell => pose.apply(cell)))
     expect divisions.find_all(sheet, piece_count).size == puzzle.rival_count + 1
   }
+}
+
+test "a face-up puzzle has one answer under its own conditions, and needs any stars that it has" {
+  set_time_limit(120s)
+  (piece_count, piece_size) = each((2, 7), (3, 5), (4, 4))
+  var with_stars = 0, without_stars = 0
+  for seed in u64(0)..60 {
+    plain = make(Recipe { piece_count, piece_size, needs_stars: seed % 2 == 0, seed })
+    all = model.equal_divisions(plain.question.sheet, piece_count).keys()
+    expect (plain.face_up() is not none) == model.can_be_face_up(plain.answer, all)
+
+    puzzle = plain.face_up() else continue
+    allowed = all.filter(pieces => model.is_face_up(pieces))
+    expect model.with_one_star_each(allowed, puzzle.question.stars) == [puzzle.answer]
+    expect puzzle.question.stars.is_empty() == (allowed.size == 1)
+    if allowed.size == 1 { without_stars += 1 } else { with_stars += 1 }
+  }
+
+  expect without_stars > 0 and (with_stars > 0 or piece_count == 2)
 }
 
 test "a seed repeats its puzzle, and other seeds make others" {

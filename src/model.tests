@@ -92,6 +92,12 @@ pub fn with_one_star_each(all: [List<List<Cell>>], stars: [Cell]) -> List<List<L
   all.filter(pieces => stars.size == 0 or pieces.all(piece => piece.count(c => stars.has(c)) == 1))
 }
 
+// Whether a puzzle with this answer can forbid flips. `all` has every equal division of its sheet.
+// It has stars if there's more than one, and they mustn't become needless.
+pub fn can_be_face_up(answer: [List<Cell>], all: [List<List<Cell>>]) -> Bool {
+  is_face_up(answer) and (all.size == 1 or all.count(pieces => is_face_up(pieces)) > 1)
+}
+
 // Whether some line has every pair of touching stamps from different pieces lying across it.
 pub fn is_straight(pieces: [List<Cell>]) -> Bool {
   var midpoints = List<Cell>()  // These are doubled, so one between two columns has an odd x.

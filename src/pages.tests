@@ -251,3 +251,18 @@ test "a column shows its puzzle above last time's answer, and both fit at every 
 test "very wide and very tall sheets fit in a column together" {
   expect_good_column(each_long_puzzle().question, each_long_puzzle())
 }
+
+test "a face-up puzzle's pages forbid flips, and its key speaks only of moves and turns" {
+  set_time_limit(120s)
+  solved = samples.each_face_up_puzzle()
+  for svg in [puzzle(solved.question, "1"), column(solved.question, "1", none)] {
+    expect svg_reader.read(svg).labels
+        .map(label => label.text)
+        .filter(text => text.contains("flip"))
+      == ["A piece may be turned to match another, but not flipped over."]
+  }
+
+  expect not key(solved, "1").contains("flip")
+  expect_tidy_pages(solved)
+  expect_good_column(solved.question, solved)
+}

@@ -9,12 +9,17 @@ import ./stars
 import ./tears
 
 // All that a reader is told. Both lists are in reading order, which says nothing about the answer.
-pub data Question { sheet: List<Cell>, piece_count: Int, stars: List<Cell> }
+pub data Question {
+  sheet: List<Cell>,
+  piece_count: Int,
+  stars: List<Cell>,
+  is_face_up: Bool = false,  // whether the pieces have to match without being flipped
+}
 
 pub type Puzzle {
   pub readonly question: Question,
   pub readonly answer: Division,
-  pub readonly rival_count: Size,  // how many other equal divisions the stars remove
+  pub readonly rival_count: Size,  // how many other equal divisions the stars remove, flips and all
 }
   claim rules.holds_together(@question.sheet)
   claim rules.is_in_reading_order(@question.sheet) and rules.is_in_reading_order(@question.stars)
@@ -89,6 +94,26 @@ pub fn from_pieces(pieces: [Piece], edit rng: random.Rng) -> Puzzle {
   }
 
   Puzzle { question, answer, rival_count: rivals.size }
+}
+
+// Returns this puzzle with the added condition that no piece is flipped. Returns none if its answer
+// needs a flip, or if that condition would leave its stars with nothing to rule out.
+pub fn Puzzle.face_up(self) -> Puzzle? {
+  if not are_face_up(@answer) { return none }
+  if not @question.stars.is_empty() and not has_face_up_rival(@question) { return none }
+
+  Puzzle { ..self, question: Question { ..@question, is_face_up: true } }
+}
+
+// Whether the stars rule out some equal division that needs no flip.
+fn has_face_up_rival(question: Question) -> Bool {
+  divisions.find_all(question.sheet, question.piece_count).any(pieces => {
+    are_face_up(pieces) and not stars.allow(question.stars, pieces)
+  })
+}
+
+fn are_face_up(pieces: [Piece]) -> Bool {
+  pieces.all(piece => pieces.all(other => grid.turns_onto(piece, other)))
 }
 
 fn in_reading_order(pieces: [Piece]) -> Division {

@@ -1,3 +1,4 @@
+import ./maker { Recipe }
 import ./sketch { cells_of, pieces_of }
 
 fn puzzle_of(sketch: Str) -> Puzzle {
@@ -45,4 +46,26 @@ test "a sheet that's already in two parts is rejected" {
   expect puzzle_of(
     each("A.....C../AAB...CC./ABBB..C..", "A..../AAB../ABBB./....C/...CC/....C")
   ) fails :falls_apart
+}
+
+test "a puzzle that needs only turning can forbid flips, and nothing else about it changes" {
+  plain = puzzle_of("A.../AAB./ABBB")
+  puzzle = plain.face_up() else panic("B is A turned left")
+  expect puzzle.question == Question { ..plain.question, is_face_up: true }
+  expect puzzle.answer == plain.answer and puzzle.rival_count == plain.rival_count
+}
+
+test "a puzzle whose answer needs a flip can't forbid flips" {
+  recipe = Recipe { piece_count: 3, piece_size: 7, needs_stars: false, seed: 2 }
+  expect maker.make(recipe).face_up() is none
+}
+
+test "a puzzle can't forbid flips if its stars rule out only divisions that need one" {
+  needless = maker.make(Recipe { piece_count: 3, piece_size: 7, needs_stars: false, seed: 17 })
+  expect are_face_up(needless.answer) and not needless.question.stars.is_empty()
+  expect needless.face_up() is none
+
+  // Just one of this puzzle's three rivals is face up.
+  needed = maker.make(Recipe { piece_count: 4, piece_size: 6, needs_stars: true, seed: 15 })
+  expect needed.face_up()?.rival_count == 3
 }

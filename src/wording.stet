@@ -10,7 +10,11 @@ pub fn instructions(question: Question) -> List<Text> {
   var lines: List<Text> = [
     "Tear this sheet along its perforations into {count} pieces of the same shape.",
     "Use all {question.sheet.size} stamps. Each piece must hold together by the sides of its stamps.",
-    "A piece may be turned or flipped over to match another.",
+    if question.is_face_up {
+      "A piece may be turned to match another, but not flipped over."
+    } else {
+      "A piece may be turned or flipped over to match another."
+    },
   ]
   if not question.stars.is_empty() {
     lines.push("Each piece must have exactly one star, which can be anywhere in it.")
