@@ -12,6 +12,7 @@ data Options {
   pieces: PieceCount = 3,  // how many pieces
   size: PieceSize = 7,     // how many stamps in each piece
   stars: Bool,             // keep looking until a sheet needs stars
+  face_up: Bool,           // try each next seed until no piece has to be flipped over
   seed: u64?,              // make this numbered puzzle, and not a random one
   answer: Bool,            // print the answer too
   out: cli.File?,          // save the puzzle, its key and any column in this folder, as SVG
@@ -33,15 +34,17 @@ fn Options.is_series(self) -> Bool { @count is not none or @record is not none }
 const random_seeds = 1_000_000
 
 // Returns the options that make this puzzle again.
-fn options_for(recipe: Recipe) -> Text {
+fn options_for(entry: Entry) -> Text {
+  recipe = entry.recipe
   stars = if recipe.needs_stars { " --stars" } else { "" }
-  "--pieces {recipe.piece_count} --size {recipe.piece_size}{stars} --seed {recipe.seed}"
+  face_up = if entry.puzzle.question.is_face_up { " --face-up" } else { "" }
+  "--pieces {recipe.piece_count} --size {recipe.piece_size}{stars}{face_up} --seed {recipe.seed}"
 }
 
 fn text_for(entry: Entry, shows_answer: Bool) -> List<Text> {
   var lines: List<Text> = ["{wording.title}\n", plain_text.puzzle(entry.puzzle.question)]
   if shows_answer { lines.push(plain_text.key(entry.puzzle)) }
-  lines.push("To make it again: tear {options_for(entry.recipe)}")
+  lines.push("To make it again: tear {options_for(entry)}")
   lines
 }
 
@@ -95,20 +98,20 @@ fn make_puzzles(options: Options) -> Series {
   }
 
   if not options.is_series() {
-    return Series { last_recorded: none, entries: [Entry(first)] }
+    return Series { last_recorded: none, entries: [series.choose_alone(first, options.face_up)] }
   }
 
   count = options.count else 1
-  file = options.record else return series.choose(first, count, [])
-  choose_and_record(first, count, file.path())
+  file = options.record else return series.choose(first, count, [], options.face_up)
+  choose_and_record(first, count, options.face_up, file.path())
 }
 
 // Other runs wait while the series is chosen, and the record is then replaced in one step.
-fn choose_and_record(first: Recipe, count: series.Count, path: Path) -> Series {
+fn choose_and_record(first: Recipe, count: series.Count, is_face_up: Bool, path: Path) -> Series {
   var recorded: Series? = none
   io.update(path, found => {
     contents = found else []
-    chosen = series.choose(first, count, record.parse(contents))
+    chosen = series.choose(first, count, record.parse(contents), is_face_up)
     recorded = chosen
     record.extended(contents, chosen.entries.map(entry => entry.recipe))
   })

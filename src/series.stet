@@ -1,4 +1,5 @@
-// Chooses the puzzles for a regular column, which mustn't repeat itself.
+// Chooses puzzles by trying seeds in turn, for a regular column, which mustn't repeat itself, or
+// for a puzzle that's face up.
 import ./grid { Cell }
 import ./maker { Recipe }
 import ./proofs/counting
@@ -11,10 +12,16 @@ const max_passed_in_a_row = 1000
 
 // A puzzle, with the recipe that makes it.
 pub type Entry { pub readonly recipe: Recipe, pub readonly puzzle: Puzzle }
-  claim @puzzle == maker.make(@recipe)
+  claim @puzzle == maker.make(@recipe) or @puzzle == maker.make(@recipe).face_up()
   claim @puzzle.question.sheet.size == stamp_count(@recipe)
 
 pub fn Entry.new(recipe: Recipe) -> Entry { Entry { recipe, puzzle: maker.make(recipe) } }
+
+// Returns none if the puzzle has to be face up, and can't be.
+fn entry_for(recipe: Recipe, is_face_up: Bool) -> Entry? {
+  puzzle = maker.make(recipe)
+  Entry { recipe, puzzle: if is_face_up { try puzzle.face_up() } else { puzzle } }
+}
 
 pub data Series { last_recorded: Entry?, entries: List<Entry> }
 
@@ -64,8 +71,21 @@ spec fn Series.changes_pieces(self) -> Bool {
     }
 }
 
+// Tries each seed in turn, from the first recipe's, for a puzzle that isn't part of a series.
+pub fn choose_alone(first: Recipe, is_face_up: Bool) -> Entry {
+  var passed_in_a_row = 0
+  for seed in first.seed..=u64.max_value() {
+    if entry_for(Recipe { ..first, seed }, is_face_up) is some(entry) { return entry }
+
+    passed_in_a_row += 1
+    if passed_in_a_row == max_passed_in_a_row { break }
+  }
+
+  fail RanOut { found: 0, wanted: 1 }
+}
+
 // Tries each seed in turn, from the first recipe's, for puzzles that can follow the recorded ones.
-pub fn choose(first: Recipe, count: Count, recorded: [Recipe]) -> Series {
+pub fn choose(first: Recipe, count: Count, recorded: [Recipe], is_face_up: Bool) -> Series {
   claim if succeeds { result.entries.size == count }
   claim if succeeds { result.last_recorded?.recipe == recorded.last() }
   claim if succeeds { result.has_new_sheets(recorded) and result.changes_pieces() }
@@ -77,16 +97,16 @@ pub fn choose(first: Recipe, count: Count, recorded: [Recipe]) -> Series {
     invariant series.has_new_sheets(recorded) and series.changes_pieces()
     invariant every chosen in series.entries { sheets.has(chosen.puzzle.question.sheet) }
 
-    entry = Entry(Recipe { ..first, seed })
-    if is_passed_over(entry.puzzle, sheets, series.previous(series.entries.size)) {
-      passed_in_a_row += 1
-      if passed_in_a_row == max_passed_in_a_row { break }
-    } else {
+    if entry_for(Recipe { ..first, seed }, is_face_up) is some(entry)
+        and not is_passed_over(entry.puzzle, sheets, series.previous(series.entries.size)) {
       proof other_sizes_are_no_repeats(entry.puzzle, sheets, recorded)
       passed_in_a_row = 0
       sheets.push(entry.puzzle.question.sheet)
       series.entries.push(entry)
       if series.entries.size == count { return series }
+    } else {
+      passed_in_a_row += 1
+      if passed_in_a_row == max_passed_in_a_row { break }
     }
   }
 

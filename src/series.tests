@@ -1,3 +1,4 @@
+import ./large_model
 import ./maker { PieceCount }
 import ./model
 import ./sketch { cells_of }
@@ -11,19 +12,34 @@ fn recipe_of(
   Recipe { piece_count, piece_size, needs_stars, seed }
 }
 
-fn seeds(first: Recipe, count: Count, recorded: [Recipe] = []) -> List<u64> {
-  choose(first, count, recorded).entries.map(entry => entry.recipe.seed)
+fn seeds(
+  first: Recipe,
+  count: Count,
+  recorded: [Recipe] = [],
+  is_face_up: Bool = false,
+) -> List<u64> {
+  choose(first, count, recorded, is_face_up).entries.map(entry => entry.recipe.seed)
+}
+
+fn model_can_be_face_up(puzzle: Puzzle) -> Bool {
+  model.is_face_up(puzzle.answer)
+    and (puzzle.question.stars.is_empty()
+      or model.can_be_face_up(
+        puzzle.answer,
+        large_model.equal_divisions(puzzle.question.sheet, puzzle.answer.size).keys(),
+      ))
 }
 
 // A slow and obvious reading of the ticket. It returns too few recipes if the series runs out.
-fn model_series(first: Recipe, count: Int, recorded: [Recipe]) -> List<Recipe> {
+fn model_series(first: Recipe, count: Int, recorded: [Recipe], is_face_up: Bool) -> List<Recipe> {
   var earlier = recorded.map(recipe => maker.make(recipe).answer), chosen = List<Recipe>()
   var next = first, start_of_gap = first.seed
   while chosen.size < count and next.seed - start_of_gap < 1000 {
-    pieces = maker.make(next).answer
-    is_chosen = model.can_follow(earlier, pieces)
+    puzzle = maker.make(next)
+    is_chosen =
+      model.can_follow(earlier, puzzle.answer) and (not is_face_up or model_can_be_face_up(puzzle))
     if is_chosen {
-      earlier.push(pieces)
+      earlier.push(puzzle.answer)
       chosen.push(next)
     }
 
@@ -35,16 +51,17 @@ fn model_series(first: Recipe, count: Int, recorded: [Recipe]) -> List<Recipe> {
   chosen
 }
 
-fn expect_model_series(first: Recipe, count: Count, recorded: [Recipe]) {
-  expected = model_series(first, count, recorded)
-  series = choose(first, count, recorded) catch e {
+fn expect_model_series(first: Recipe, count: Count, recorded: [Recipe], is_face_up: Bool) {
+  expected = model_series(first, count, recorded, is_face_up)
+  series = choose(first, count, recorded, is_face_up) catch e {
     expect e.found == expected.size and expected.size < count
     return
   }
 
   expect series.entries.size == count and series.entries.map(entry => entry.recipe) == expected
   for at, entry in series.entries {
-    expect entry.puzzle == maker.make(entry.recipe)
+    plain = maker.make(entry.recipe)
+    expect entry.puzzle == if is_face_up { plain.face_up() } else { some(plain) }
     expect series.previous(at)?.recipe == (recorded + expected[..at]).last()
   }
 }
@@ -65,14 +82,22 @@ test "a series has the puzzles that the model chooses" (
     recipe_of(piece_count, piece_size, seed),
     count,
     recorded.map(((pieces, size, number, stars)) => recipe_of(pieces, size, number, stars)),
+    false,
   )
+}
+
+test "a face-up series has the puzzles that the model chooses, even if it runs out" {
+  set_time_limit(120s)
+  first = each(recipe_of(3, 7, 1), recipe_of(4, 5, 1, true), recipe_of(2, 5, 1), recipe_of(4, 4, 1))
+  recorded = List.filled_by(10, at => Recipe { ..first, seed: u64(3 * at) })
+  expect_model_series(first, 15, recorded, true)
 }
 
 test "the longest series agrees with the model too, even if it runs out" {
   set_time_limit(120s)
   first =
     each(recipe_of(3, 7, 1), recipe_of(3, 7, 1, true), recipe_of(2, 5, 1), recipe_of(2, 6, 1, true))
-  expect_model_series(first, 60, [])
+  expect_model_series(first, 60, [], false)
 }
 
 test "a recorded sheet isn't repeated with other stars or another number of pieces" {
@@ -115,4 +140,36 @@ test "a series survives 999 seeds in a row that are passed over, twice, but not 
     List.filled_by(2000, at => recipe_of(3, 7, u64(22 + at))).filter(recipe => recipe.seed != 1022)
   expect seeds(recipe_of(3, 7, 23), 2, recorded) == [1022, 2022]
   expect seeds(recipe_of(3, 7, 22), 1, recorded[..1000]) fails RanOut { found: 0, wanted: 1 }
+}
+
+test "seeds that aren't face up count toward the same 1,000 as those that repeat" {
+  set_time_limit(120s)
+  recorded = List
+    .filled_by(1000, at => recipe_of(3, 7, u64(22 + at)))
+    .filter(recipe => model.is_face_up(maker.make(recipe).answer))
+  expect 300 < recorded.size < 700
+  expect seeds(recipe_of(3, 7, 23), 1, recorded, is_face_up: true) == [1022]
+  expect seeds(recipe_of(3, 7, 22), 1, recorded, is_face_up: true) fails RanOut {
+    found: 0,
+    wanted: 1,
+  }
+}
+
+test "a face-up puzzle that's alone is the first that the model accepts" (
+  piece_count: PieceCount,
+  piece_size: SmallSize,
+  seed: u32,
+) {
+  set_time_limit(120s)
+  first = recipe_of(piece_count, piece_size, seed)
+  var expected = copy first
+  while not model_can_be_face_up(maker.make(expected)) { expected.seed += 1 }
+  expect choose_alone(first, true).recipe == expected
+  expect choose_alone(first, false) == Entry(first)
+}
+
+test "the largest seed is tried for a face-up puzzle, and then the run runs out" {
+  last = u64.max_value()
+  expect choose_alone(recipe_of(3, 8, last - 1), true).recipe.seed == last
+  expect choose_alone(recipe_of(3, 7, last), true) fails RanOut { found: 0, wanted: 1 }
 }

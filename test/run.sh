@@ -30,5 +30,10 @@ done
 expect_equal "the largest column" "$(count pictures/4x16-2-column.svg 'ship|star|blank')" 128
 "$PROGRAM" --stars --seed 1 --count 2 --record used --out pictures > printed
 
+# Each of the largest face-up puzzles forbids flips in its picture and its column.
+"$PROGRAM" --pieces 4 --size 16 --face-up --seed 0 --count 2 --out face-up > printed
+expect_equal "face-up pages" "$(grep -l 'but not flipped over' face-up/* | wc -l | tr -d ' ')" 4
+expect_equal "face-up keys with a flip" "$(cat face-up/*-key.svg | grep -c flip || true)" 0
+
 # A browser shows nothing of an SVG file that isn't well-formed XML.
 python3 -c 'import sys, xml.dom.minidom as dom; [dom.parse(f) for f in sys.argv[1:]]' pictures/*.svg
