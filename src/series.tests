@@ -88,7 +88,13 @@ test "a series has the puzzles that the model chooses" (
 
 test "a face-up series has the puzzles that the model chooses, even if it runs out" {
   set_time_limit(120s)
-  first = each(recipe_of(3, 7, 1), recipe_of(4, 5, 1, true), recipe_of(2, 5, 1), recipe_of(4, 4, 1))
+  first = each(
+    recipe_of(3, 7, 1),
+    recipe_of(4, 5, 1, true),
+    recipe_of(2, 5, 1),
+    recipe_of(4, 4, 1),
+    recipe_of(2, 4, 1),
+  )
   recorded = List.filled_by(10, at => Recipe { ..first, seed: u64(3 * at) })
   expect_model_series(first, 15, recorded, true)
 }
