@@ -48,6 +48,7 @@ pub fn Motion.apply(self, cell: Cell) -> Cell {
 
 pub fn Motion.move(self, shape: [Cell]) -> List<Cell> {
   claim rules.moves_rigidly(shape, result)
+  claim if @pose.is_face_up { rules.moves_face_up(shape, result) }
 
   shape.map(cell => @apply(cell))
 }
@@ -95,6 +96,9 @@ pub fn to_corner(shape: [Cell], pose: Pose) -> Motion {
 pub fn find_motion(from: [Cell], to: [Cell]) -> Motion? {
   require not from.is_empty()
   claim if result is not none { rules.same_shape(from, to) }
+  claim if result is some(motion) and motion.pose.is_face_up {
+    rules.same_without_flipping(from, to)
+  }
 
   for pose in Pose.all {
     for target in to {
@@ -110,6 +114,7 @@ pub fn find_motion(from: [Cell], to: [Cell]) -> Motion? {
 // Whether one shape can be laid on the other without flipping it.
 pub fn turns_onto(from: [Cell], to: [Cell]) -> Bool {
   require not from.is_empty()
+  claim if result { rules.same_without_flipping(from, to) }
 
   find_motion(from, to) is some(motion) and motion.pose.is_face_up
 }

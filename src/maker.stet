@@ -28,6 +28,7 @@ const snugness = 8.0
 pub fn make(recipe: Recipe) -> Puzzle {
   claim result.question.piece_count == recipe.piece_count
   claim result.question.sheet.size == recipe.piece_count * recipe.piece_size
+  claim not result.question.is_face_up
   claim if recipe.needs_stars { not result.question.stars.is_empty() }
 
   var rng = random.new(recipe.seed)

@@ -31,9 +31,10 @@ pub type Puzzle {
     if @question.is_solved_by(pieces) { rules.same_division(@answer, pieces) }
   }
 
-  // There are no stars unless they rule out some equal division, and the key says when they do.
+  // There are no stars unless they rule out a division that meets the other conditions, and the key
+  // says when they do.
   claim @question.stars.is_empty() or any pieces: [Piece] {
-    @question.is_divided_by(pieces) and not @question.is_solved_by(pieces)
+    @question.is_solved_but_for_stars(pieces) and not @question.is_solved_by(pieces)
   }
   claim @question.stars.size == if @rival_count == 0 { 0 } else { @question.piece_count }
 
@@ -46,8 +47,12 @@ pub spec fn Question.is_divided_by(self, pieces: [Piece]) -> Bool {
   pieces.size == @piece_count and rules.is_equal_division(@sheet, pieces)
 }
 
+pub spec fn Question.is_solved_but_for_stars(self, pieces: [Piece]) -> Bool {
+  @is_divided_by(pieces) and (not @is_face_up or rules.needs_no_flip(pieces))
+}
+
 pub spec fn Question.is_solved_by(self, pieces: [Piece]) -> Bool {
-  @is_divided_by(pieces) and (@stars.is_empty() or rules.one_star_each(@stars, pieces))
+  @is_solved_but_for_stars(pieces) and (@stars.is_empty() or rules.one_star_each(@stars, pieces))
 }
 
 pub type Rejection = not_an_equal_division | falls_apart | straight_tear | rivals_remain
@@ -56,6 +61,7 @@ pub type Rejection = not_an_equal_division | falls_apart | straight_tear | rival
 // again.
 pub fn from_pieces(pieces: [Piece], edit rng: random.Rng) -> Puzzle {
   claim if succeeds { result.question.piece_count == pieces.size }
+  claim if succeeds { not result.question.is_face_up }
   claim if succeeds {
     result.question.sheet.size == pieces.sum(piece => piece.size)
   }
@@ -99,6 +105,12 @@ pub fn from_pieces(pieces: [Piece], edit rng: random.Rng) -> Puzzle {
 // Returns this puzzle with the added condition that no piece is flipped. Returns none if its answer
 // needs a flip, or if that condition would leave its stars with nothing to rule out.
 pub fn Puzzle.face_up(self) -> Puzzle? {
+  claim if result is some(puzzle) {
+    puzzle.question == Question { ..@question, is_face_up: true }
+      and puzzle.answer == @answer
+      and puzzle.rival_count == @rival_count
+  }
+
   if not are_face_up(@answer) { return none }
   if not @question.stars.is_empty() and not has_face_up_rival(@question) { return none }
 
@@ -107,12 +119,28 @@ pub fn Puzzle.face_up(self) -> Puzzle? {
 
 // Whether the stars rule out some equal division that needs no flip.
 fn has_face_up_rival(question: Question) -> Bool {
-  divisions.find_all(question.sheet, question.piece_count).any(pieces => {
-    are_face_up(pieces) and not stars.allow(question.stars, pieces)
-  })
+  proved require rules.is_in_reading_order(question.sheet)
+  claim if result {
+    any pieces: [Piece] {
+      question.is_divided_by(pieces)
+        and rules.needs_no_flip(pieces)
+        and not rules.one_star_each(question.stars, pieces)
+    }
+  }
+
+  all = divisions.find_all(question.sheet, question.piece_count)
+  rival = all.first_where(pieces => are_face_up(pieces) and not stars.allow(question.stars, pieces))
+    else return false
+  if rival.size != question.piece_count or not is_equal_division(question.sheet, rival) {
+    panic("the search has to find only equal divisions")
+  }
+
+  true
 }
 
 fn are_face_up(pieces: [Piece]) -> Bool {
+  claim if result { rules.needs_no_flip(pieces) }
+
   pieces.all(piece => pieces.all(other => grid.turns_onto(piece, other)))
 }
 

@@ -53,7 +53,33 @@ pub spec fn same_shape(a: [Cell], b: [Cell]) -> Bool {
   any moved: [Cell] { moves_rigidly(a, moved) and same_cells(moved, b) }
 }
 
-// These are the printed conditions, apart from the number of pieces and the stars.
+// This is positive if the three stamps go around clockwise. A flip changes its sign.
+pub spec fn winding(a: Cell, b: Cell, c: Cell) -> Int {
+  (b.x - a.x) * (c.y - a.y) - (b.y - a.y) * (c.x - a.x)
+}
+
+// Any three stamps go around the same way after the move as they did before.
+pub spec fn moves_face_up(from: [Cell], to: [Cell]) -> Bool {
+  moves_rigidly(from, to) and every i in 0..from.size {
+    every j in 0..from.size {
+      every k in 0..from.size {
+        winding(from[i], from[j], from[k]) == winding(to[i], to[j], to[k])
+      }
+    }
+  }
+}
+
+pub spec fn same_without_flipping(a: [Cell], b: [Cell]) -> Bool {
+  any moved: [Cell] { moves_face_up(a, moved) and same_cells(moved, b) }
+}
+
+pub spec fn needs_no_flip(pieces: [List<Cell>]) -> Bool {
+  every piece in pieces {
+    every other in pieces { same_without_flipping(piece, other) }
+  }
+}
+
+// These are the printed conditions, apart from the number of pieces, the stars and a ban on flips.
 pub spec fn is_equal_division(sheet: [Cell], pieces: [List<Cell>]) -> Bool {
   uses_every_stamp_once(sheet, pieces)
     and every piece in pieces { holds_together(piece) and same_shape(pieces[0], piece) }

@@ -19,8 +19,19 @@ pub fn Entry.new(recipe: Recipe) -> Entry { Entry { recipe, puzzle: maker.make(r
 
 // Returns none if the puzzle has to be face up, and can't be.
 fn entry_for(recipe: Recipe, is_face_up: Bool) -> Entry? {
+  claim if result is some(entry) { entry.recipe == recipe and entry.is_as_asked(is_face_up) }
+
   puzzle = maker.make(recipe)
   Entry { recipe, puzzle: if is_face_up { try puzzle.face_up() } else { puzzle } }
+}
+
+spec fn Entry.is_as_asked(self, is_face_up: Bool) -> Bool {
+  @puzzle.question.is_face_up == is_face_up
+    and if is_face_up {
+      rules.needs_no_flip(@puzzle.answer)
+    } else {
+      @puzzle == maker.make(@recipe)
+    }
 }
 
 pub data Series { last_recorded: Entry?, entries: List<Entry> }
@@ -71,10 +82,33 @@ spec fn Series.changes_pieces(self) -> Bool {
     }
 }
 
+// No seed from the first recipe's up to `end` makes a puzzle that can be face up.
+spec fn are_passed_over(first: Recipe, end: Int) -> Bool {
+  every seed: u64 {
+    if first.seed <= seed < end { maker.make(Recipe { ..first, seed }).face_up() is none }
+  }
+}
+
 // Tries each seed in turn, from the first recipe's, for a puzzle that isn't part of a series.
 pub fn choose_alone(first: Recipe, is_face_up: Bool) -> Entry {
+  claim if succeeds { result.is_as_asked(is_face_up) }
+  claim if not is_face_up { succeeds and result.recipe == first }
+
+  // It takes the first puzzle that it can, and tries exactly 1,000 seeds, if there are that many.
+  claim if succeeds {
+    result.recipe == Recipe { ..first, seed: result.recipe.seed }
+      and first.seed <= result.recipe.seed < first.seed + 1000
+      and are_passed_over(first, result.recipe.seed)
+  }
+
+  claim if fails { are_passed_over(first, first.seed + 1000) }
+
   var passed_in_a_row = 0
   for seed in first.seed..=u64.max_value() {
+    invariant passed_in_a_row == seed - first.seed and passed_in_a_row < max_passed_in_a_row
+    invariant are_passed_over(first, seed)
+    invariant is_face_up or passed_in_a_row == 0
+
     if entry_for(Recipe { ..first, seed }, is_face_up) is some(entry) { return entry }
 
     passed_in_a_row += 1
@@ -89,12 +123,16 @@ pub fn choose(first: Recipe, count: Count, recorded: [Recipe], is_face_up: Bool)
   claim if succeeds { result.entries.size == count }
   claim if succeeds { result.last_recorded?.recipe == recorded.last() }
   claim if succeeds { result.has_new_sheets(recorded) and result.changes_pieces() }
+  claim if succeeds {
+    every entry in result.entries { entry.is_as_asked(is_face_up) }
+  }
 
   var sheets = sheets_of_size(stamp_count(first), recorded)
   var series = Series { last_recorded: recorded.last().map(recipe => Entry(recipe)), entries: [] }
   var passed_in_a_row = 0
   for seed in first.seed..=u64.max_value() {
     invariant series.has_new_sheets(recorded) and series.changes_pieces()
+    invariant every chosen in series.entries { chosen.is_as_asked(is_face_up) }
     invariant every chosen in series.entries { sheets.has(chosen.puzzle.question.sheet) }
 
     if entry_for(Recipe { ..first, seed }, is_face_up) is some(entry)
