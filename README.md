@@ -23,6 +23,7 @@ Build it with `stet release -o out/tear`. Then:
 | `-p`, `--pieces N` | The number of pieces, from 2 to 4. The default is 3. |
 | `-n`, `--size N` | The stamps in each piece, from 4 to 16. The default is 7. Larger is usually harder. |
 | `--stars` | Keeps looking until a sheet needs stars. Without it, only a few sheets have them. |
+| `--face-up` | Tries each next seed until no piece has to be flipped over. See below. |
 | `-s`, `--seed N` | Makes the same puzzle each time. Each run prints the options that repeat it. |
 | `--answer` | Prints the answer too. |
 | `-o`, `--out FOLDER` | Saves two pictures, such as `3x7-stars-1-puzzle.svg` and `3x7-stars-1-key.svg`. |
@@ -31,9 +32,27 @@ Build it with `stet release -o out/tear`. Then:
 
 The key tints the pieces, marks the tears and shows the pieces apart. Most puzzles take well under a
 second, but four pieces of 15 or 16 stamps with `--stars` can take 15 seconds or more. The exit code
-is 2 for a wrong option, 1 if a series fails or a picture can't be saved, and 101 if the text can't
-be written, or 141 if it's sent to a closed pipe. The record is saved first, then the pictures, and
-only then is anything printed.
+is 2 for a wrong option, 1 if a series or `--face-up` fails or a picture can't be saved, and 101 if
+the text can't be written, or 141 if it's sent to a closed pipe. The record is saved first, then the
+pictures, and only then is anything printed.
+
+## Face-up puzzles
+
+    out/tear --face-up --seed 2    # seeds 2 and 3 need a flip, so this prints the puzzle of seed 4
+
+With real stamps, a flipped piece lies gum side up. With `--face-up`, the text, the puzzle's picture
+and the column say "A piece may be turned to match another, but not flipped over." The run tries the
+given seed, or a random one, and then each next seed. A puzzle is passed over if:
+- its answer needs a flipped piece; or
+- it has stars that would no longer be needed, as they rule out only divisions with a flipped piece.
+
+The run fails, and prints and saves nothing, if 1,000 seeds in a row are passed over or there are no
+more seeds. Few puzzles with stars are left, so `--stars --face-up` often runs out with two pieces,
+and with large pieces it can take minutes.
+
+A seed keeps its sheet, stars, answer and sheet number. So its pictures have the same names as
+without `--face-up`, and replace those in the same folder. Its key is the same too, so its count of
+the other ways that the stars rule out includes those that need a flip.
 
 ## A regular column
 
@@ -43,8 +62,9 @@ only then is anything printed.
 Either `--count` or `--record` makes a series. It tries the given seed, or a random one, and then
 each next seed. Each makes the puzzle that it would alone, which is passed over if:
 - its sheet has the outline of any earlier one in the record or the series, even turned or flipped;
-- its pieces have the shape of the previous puzzle's, whose answer is printed beside it; or
-- its sheet is only one or two stamps short of a rectangle.
+- its pieces have the shape of the previous puzzle's, whose answer is printed beside it;
+- its sheet is only one or two stamps short of a rectangle; or
+- `--face-up` is given, and would pass over it.
 
 The series runs out if 1,000 seeds in a row are passed over, or there are no more seeds. Larger
 pieces give more sheets.
@@ -86,6 +106,12 @@ Those about a series are in src/series.stet, and suppose that each recorded numb
 - A series that doesn't run out has as many puzzles as were asked for, and each is the one that its
   options and seed make alone. None repeats an earlier sheet or the previous puzzle's piece, even
   turned or flipped. Reading the earlier numbers from the record is only tested.
+- A face-up puzzle has the sheet, stars and answer that its seed makes without `--face-up`. Outside
+  a series, it's from the first seed that isn't passed over, and the run fails only after 1,000
+  seeds or the largest. That no good seed is passed over is only tested.
+- When a face-up run is asked for, each of its puzzles forbids flips. Otherwise none does, and a run
+  that isn't a series uses the given seed. Reading the option and printing the condition are only
+  tested.
 - With `--record`, no puzzle is printed and no picture is saved until the record has been saved.
   Adding numbers to a record's text keeps every byte that it had. That this text is what's saved,
   and that it has the right numbers, is only tested.
@@ -94,9 +120,11 @@ Those about a series are in src/series.stet, and suppose that each recorded numb
 - Its sheet holds together.
 - Its answer uses every stamp once, in pieces that each hold together and have the same shape.
 - Each piece has exactly one star, if there are stars.
+- If it's face up, every piece of its answer can be laid on every other without flipping it.
 - No other way to tear the sheet meets the printed conditions.
 - No single straight tear divides the sheet equally, even one that the stars would rule out.
-- It has stars only if they rule out some equal division.
+- It has stars only if they rule out some equal division, which needs no flip if the puzzle is face
+  up.
 
 **Only tested:**
 - That a puzzle is found at all, for each number and size of pieces.
@@ -114,7 +142,8 @@ Those about a series are in src/series.stet, and suppose that each recorded numb
   measured with the widths of Times New Roman and of DejaVu Serif, a wide font that often stands in
   for a missing one. Georgia, which the pages ask for first, hasn't been measured.
 - That a series passes over near rectangles, passes over nothing that it shouldn't, and runs out
-  just when it should. It's compared with a slow, plain model.
+  just when it should, with or without `--face-up`. It's compared with a slow, plain model.
+- That the captions in a face-up puzzle's key speak only of moves and turns.
 - That the record keeps its lines through a kill, a power cut, a failing disk, a second run at the
   same time, and a picture with the same name.
 - That a column shows the right puzzle and answer, and that they fit, even for very long sheets.
