@@ -90,41 +90,41 @@ first did.
 
 ## How sure it is
 The rules are defined in src/rules.stet, and the claims about a puzzle are on `Puzzle`, in
-src/puzzles.stet. They cover any puzzle that's made, and stop before it's turned into text or SVG.
-Those about a series are in src/series.stet, and suppose that each recorded number makes a puzzle.
+src/puzzles.stet. Those about a series are in src/series.stet, and suppose that each recorded number
+makes a puzzle. The proofs cover any puzzle that's made, but reading the options and the record, and
+turning a puzzle into text or SVG, are only tested.
 
 **Proved:**
 - The search misses no way to divide a sheet into pieces that hold together and have the same shape,
   for any sheet of up to 64 stamps. The reasons are in src/proofs/.
 - A puzzle has the number and size of pieces that were asked for, and stars if they were asked for.
-- Every star is on the sheet. The stamps and the stars that a reader is shown are listed in reading
-  order, so their order can't hint at the answer.
-- The list of an answer's tears has every perforation between two pieces, and no other. Drawing them
-  in the key is only tested.
+  That a series uses those options for all of its puzzles is only tested.
+- Every star is on the sheet. A puzzle lists its stamps and stars row by row, so their order can't
+  hint at the answer.
+- The list of an answer's tears has every perforation between two pieces, and no other.
 - A closed pipe on standard output, as after `| head`, can't stop the program while a picture or
   the record is still to be saved. That it saves all the pictures is only tested.
 - A series that doesn't run out has as many puzzles as were asked for, and each is the one that its
-  options and seed make alone. None repeats an earlier sheet or the previous puzzle's piece, even
-  turned or flipped. Reading the earlier numbers from the record is only tested.
-- A face-up puzzle has the sheet, stars and answer that its seed makes without `--face-up`. Outside
-  a series, it's from the first seed that isn't passed over, and the run fails only after 1,000
-  seeds or the largest. That no good seed is passed over is only tested.
-- When a face-up run is asked for, each of its puzzles forbids flips. Otherwise none does, and a run
-  that isn't a series uses the given seed. Reading the option and printing the condition are only
-  tested.
+  sheet number makes alone. None repeats an earlier sheet or the previous puzzle's piece, even
+  turned or flipped.
+- With `--face-up`, every new puzzle forbids flips, and without it none does. A seed has the same
+  sheet, stars and answer either way.
+- A run that isn't a series uses the given seed. With `--face-up`, it goes on to the first seed that
+  isn't passed over, and runs out only after trying 1,000 seeds or the largest one. That no good
+  seed is passed over is only tested.
 - With `--record`, no puzzle is printed and no picture is saved until the record has been saved.
   Adding numbers to a record's text keeps every byte that it had. That this text is what's saved,
   and that it has the right numbers, is only tested.
 
-**Checked on every puzzle.** It's proved that no puzzle gets past these checks unless:
+**Checked on every puzzle.** It's proved that these hold for any puzzle that passes the checks:
 - Its sheet holds together.
 - Its answer uses every stamp once, in pieces that each hold together and have the same shape.
 - Each piece has exactly one star, if there are stars.
 - If it's face up, every piece of its answer can be laid on every other without flipping it.
 - No other way to tear the sheet meets the printed conditions.
-- No single straight tear divides the sheet equally, even one that the stars would rule out.
-- It has stars only if they rule out some equal division, which needs no flip if the puzzle is face
-  up.
+- No single straight tear solves it, even if the stars are ignored and flips are allowed. A sheet
+  for three or four pieces may still tear straight into two equal halves, as 4x7-196 does.
+- It has stars only if it would have more than one answer without them.
 
 **Only tested:**
 - That a puzzle is found at all, for each number and size of pieces.
