@@ -46,3 +46,45 @@ README.md says. It's the first question below.
    `-s 4 --face-up -o DIR` changes the condition in `3x7-4-puzzle.svg`, as README.md warns. Also,
    `--count 1 -s 1 -o DIR` replaces a recorded puzzle's column with one that lacks last time's
    answer.
+
+## 2027-01-08, at c01759a
+**No bug found.** This review looked where the one above didn't, and its questions are still open.
+
+### What I tried
+- 8,340 puzzles of every size from random seeds, half of them drawn from all 64 bits. A separate
+  solver agreed on the one answer and the number of rivals, also for the 2,340 above size 8. None
+  had a hole, a symmetry or a straight first tear, and the slowest took 7.5 s.
+- `--stars --face-up` on the 54 of those above size 9 that the solver said it should keep. Only the
+  condition and the last line changed.
+- 210 runs on nine growing records that mixed sizes, stars and `--face-up`, often with as many
+  stamps in different numbers of pieces. A model agreed on every seed, record and previous number.
+- 357 runs beside a build from before `--face-up`, and 312 of them beside one from before series.
+  The text, pictures and records were the same, byte for byte.
+- 717 runs of a series, each with one real file call failed or killed, taking every call in turn.
+  None lost a line, left half a picture, let out an unrecorded puzzle or stopped the next run.
+- 40 odd records, such as ones with tabs, look-alike characters or a 5 MB note. Odd spellings of
+  options, paths that aren't UTF-8, pictures that are links, and twelve runs saving to one folder.
+- 369 pictures with 20-digit seeds, put in one web page and measured by a browser. Nothing was off
+  its page, and no words or drawings overlapped. I looked at three columns in gray.
+- Ten years of monthly runs on one record, for eight sets of options. One ran out: see question 8.
+
+I didn't try a record that its user may not write, as I ran as root, or the font Georgia.
+
+### For the owner to decide
+7. **May a run that fails on its record still add to it?** README.md warns of this, but the ticket
+   for series and NOTES.md say that the record is left as it was. With the sync after the record's
+   rename made to fail, `-s 1 --count 2 --record r -o o` exits 1 with `"r": the system reported an
+   error`. It prints and saves nothing, but both numbers are in the record, and the error doesn't
+   say so. So the next column's "Last time's answer" is for a puzzle that nobody saw.
+8. **Are six starred sheets enough for two pieces of the default size?**
+   `-p 2 --stars --count 12 -s 0` exits 1 with "found 6 of 12", and a monthly column stops in its
+   seventh month. That follows the ticket, as the first 3,000 seeds have just six sheets. README.md
+   warns of it only with `--face-up`. With `--size 8`, all twelve are found.
+9. **How small may the letters in last time's answer be?** After a tall sheet they're tiny, though
+   the ticket asks only that they fit. With a record of `4x12-stars-598437`, `-s 1 --record r -o o`
+   draws stamps of 3.1 mm, with letters of about 5 points, or 4 points in white on a star.
+10. **Should a run notice that its record is open, or has a second name?** The record is replaced by
+    a new file, which keeps it safe from a crash, but has two silent effects:
+    - `--record r >> r` exits 0 and records the number, but the puzzle's text is lost.
+    - If `a` holds `3x7-1` and `b` is a hard link to it, `-s 1 --record a` and then
+      `-s 1 --record b` both give 3x7-2.
