@@ -175,6 +175,16 @@ test "each run follows the record, and adds its numbers to it" with scenarios {
   })
 }
 
+test "a record with old Mac line ends is followed, and keeps its bytes" with scenarios {
+  before = each("3x7-1 Jan\r3x7-2 Feb\r", "# Printed so far\r3x7-1 Jan\r3x7-2 Feb\r")
+  with_tool(() => {
+    write_file("printed.txt", before)
+    expect run_command("--seed 2 --record printed.txt") == plain_runs("", [3])
+    expect run_command("--seed 1 --record printed.txt") == plain_runs("", [4])
+    expect read_file("printed.txt") == "{before}3x7-3\n3x7-4\n"
+  })
+}
+
 test "a missing record is made, unless the series runs out" with scenarios {
   with_tool(() => {
     expect run_command("-p 2 -n 4 --stars -s 1 --count 2 --record printed.txt").exit_code == 1
@@ -187,6 +197,7 @@ test "a missing record is made, unless the series runs out" with scenarios {
 test "a series that fails prints nothing, saves nothing and leaves the record" with scenarios {
   (before, path, message) = each(
     ("# Printed so far\n3x7-5\n\n5x7-1 March\n", "club/printed.txt", "line 4"),
+    ("# Printed so far\r3x7-5 January\r\n\r3x7-2\n5x7-1 March\r", "club/printed.txt", "line 5"),
     ("2x4-stars-2 January", "club/printed.txt", "ran out"),
     ("", "club", "it's a folder"),
     ("", "missing/printed.txt", "no such file or folder"),
