@@ -42,6 +42,46 @@ test "any other line is refused, by its number among all the lines" {
   expect parse("# So far\r\n3x7-5\n\n{line}\nwrong too") fails InvalidLine { line_number: 4 }
 }
 
+type Line = number(Recipe) | noted(Recipe) | comment | spaces | empty
+
+fn Line.written(self) -> Text {
+  match self {
+    :number(recipe) => recipe.sheet_number()
+    :noted(recipe) => "{recipe.sheet_number()} for juniors"
+    :comment => "# 3x7-1 is next"
+    :spaces => " \t"
+    :empty => ""
+  }
+}
+
+table LineEnd | written: Str {
+  unix        | "\n"
+  windows     | "\r\n"
+  old_mac     | "\r"
+}
+
+test "a record has the same sheets and line numbers, whichever line ends it has" (
+  lines: List<(Line, LineEnd)>,
+  has_byte_order_mark: Bool,
+  next: Recipe,
+) {
+  var text: Text = if has_byte_order_mark { "\u{feff}" } else { "" }
+  var recipes = List<Recipe>(), line_count = 0
+  for (line, end) in lines {
+    // These two would make one CR LF.
+    if text.ends_with("\r") and line == :empty and end == :unix { line_count -= 1 }
+
+    text += line.written() + end.written
+    line_count += 1
+    if line is :number(recipe) | :noted(recipe) { recipes.push(recipe) }
+  }
+
+  expect parse(text) == recipes
+  expect parse(text + next.sheet_number()) == recipes + [next]
+  expect parse(extended(text, [next])) == recipes + [next]
+  expect parse("{text}March") fails InvalidLine { line_number: line_count + 1 }
+}
+
 test "what's added reads back after what was there, however that ended" (recipes: List<Recipe>) {
   for before in [
     "",
