@@ -26,6 +26,7 @@
     this has to hold from one version of the program to the next. `--face-up` changes only the
     printed condition, and not the sheet, the stars or the answer.
 12. With `--face-up`, every piece of the answer can be laid on every other without flipping it.
+13. A record means the same whichever line ends it has.
 
 ## Other rules
 - A sheet is rejected if a straight tear divides it equally, even one that the stars would rule out.

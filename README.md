@@ -74,7 +74,8 @@ With `--out`, each puzzle gets a third picture, such as `3x7-1-column.svg`, whic
 a letter on every stamp.
 
 The record is text that you can edit. Each line has a sheet number, and then perhaps a space and a
-note. Blank lines and lines that start with `#` are ignored, and a missing record is made.
+note. Blank lines and lines that start with `#` are ignored, and a missing record is made. LF, CR LF
+and CR alone each end one line, in any mix.
 
     # Printed so far
     3x7-5 January
@@ -146,5 +147,6 @@ turning a puzzle into text or SVG, are only tested.
 - That the captions in a face-up puzzle's key speak only of moves and turns.
 - That the record keeps its lines through a kill, a power cut, a failing disk, a second run at the
   same time, and a picture with the same name.
+- That a record has the same sheets and line numbers, whichever line ends it has.
 - That a column shows the right puzzle and answer, and that they fit, even for very long sheets.
 - That sheet numbers make the same puzzles as in earlier versions. About 280 of them are checked.

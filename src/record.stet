@@ -13,10 +13,13 @@ pub InvalidLine is Shown {
   }
 }
 
+// LF, CR LF and CR alone each end one line.
+fn with_lf_line_ends(text: [u8]) -> List<u8> { text.replace("\r\n", "\n").replace("\r", "\n") }
+
 pub fn parse(contents: [u8]) -> List<Recipe> {
+  text = with_lf_line_ends(contents.strip_prefix(byte_order_mark) else contents)
   var recipes = List<Recipe>()
-  for at, ended in (contents.strip_prefix(byte_order_mark) else contents).split('\n').list() {
-    line = ended.strip_suffix("\r") else ended
+  for at, line in text.split('\n').list() {
     if line.trim().is_empty() or line.starts_with("#") { continue }
 
     recipes.push(parse_number(line.cut(' ').0) else fail InvalidLine { line_number: at + 1 })
@@ -43,7 +46,10 @@ pub fn extended(contents: [u8], recipes: [Recipe]) -> List<u8> {
   claim result.starts_with(contents)
 
   var longer = copy contents
-  if not contents.is_empty() and not contents.ends_with("\n") { longer.push('\n') }
+  if not contents.is_empty() and not with_lf_line_ends(contents).ends_with("\n") {
+    longer.push('\n')
+  }
+
   for recipe in recipes { longer.extend("{recipe.sheet_number()}\n") }
   longer
 }
