@@ -367,6 +367,21 @@ test "--face-up saves two pictures under the seed that was used, and no column" 
   })
 }
 
+test "a face-up key doesn't count the ways that need a flip" with scenarios {
+  (options, number, ways) = each(
+    ("--face-up --seed 15", "4x6-stars-15", "1 other way"),
+    ("--seed 15", "4x6-stars-15", "3 other ways"),
+    ("--face-up --seed 59 --count 2", "4x6-stars-59", "2 other ways"),
+    ("--face-up --seed 59 --count 2", "4x6-stars-61", "4 other ways"),
+  )
+  sentence = "The stars rule out {ways} to tear the sheet into equal shapes."
+  with_tool(() => {
+    run = run_command("--pieces 4 --size 6 --stars {options} --answer --out spring")
+    expect run.exit_code == 0 and run.stdout.contains(sentence)
+    expect read_file("spring/{number}-key.svg")?.contains(sentence) == true
+  })
+}
+
 test "a record can mix puzzles that are face up with others" with scenarios {
   before = "3x7-5 January\n3x7-2 February\n"
   with_tool(() => {
