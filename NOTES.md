@@ -4,9 +4,6 @@
 - With `--face-up`, should a seed be passed over if its stars only rule out divisions that need a
   flip, as those of 3x7-17 do? The ticket doesn't list that reason, but such stars break rule 5, and
   the seed has to keep them. So it's passed over, which makes `--stars --face-up` puzzles scarcer.
-- With `--face-up`, should the key's count of the ways that the stars rule out leave out those that
-  need a flip? The ticket doesn't change the key, so they're still counted. 4x6-stars-15 says 3, of
-  which just 1 is face up.
 
 ## Rules that must always hold
 1. The pieces in the key use every stamp of the sheet, and none twice.
@@ -24,9 +21,11 @@
     loses a line, even if the run is cut short.
 11. A sheet number always makes the same puzzle, alone or in a series. A record has only numbers, so
     this has to hold from one version of the program to the next. `--face-up` changes only the
-    printed condition, and not the sheet, the stars or the answer.
+    printed condition and the key's count, and not the sheet, the stars or the answer.
 12. With `--face-up`, every piece of the answer can be laid on every other without flipping it.
 13. A record means the same whichever line ends it has.
+14. The key's count of other ways is exactly the number of ways, besides the answer, that meet every
+    printed condition but the one about stars.
 
 ## Other rules
 - A sheet is rejected if a straight tear divides it equally, even one that the stars would rule out.

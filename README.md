@@ -51,8 +51,8 @@ more seeds. Few puzzles with stars are left, so `--stars --face-up` often runs o
 and with large pieces it can take minutes.
 
 A seed keeps its sheet, stars, answer and sheet number. So its pictures have the same names as
-without `--face-up`, and replace those in the same folder. Its key is the same too, so its count of
-the other ways that the stars rule out includes those that need a flip.
+without `--face-up`, and replace those in the same folder. But where its key says how many other
+ways the stars rule out, it counts only those that need no flip.
 
 ## A regular column
 
@@ -132,7 +132,8 @@ turning a puzzle into text or SVG, are only tested.
 - The number of other ways that the key says the stars rule out. It's compared with a slow, plain
   solver for pieces of up to 7 stamps, and with a second solver at every size. Both check the answer
   too. The search's counts are also checked on squares, on every sheet that fits in 4 by 3, and on
-  ragged sheets of up to 64 stamps.
+  ragged sheets of up to 64 stamps. A face-up key's count is read back from its text and its
+  picture, and compared with the second solver's for pieces of up to 8 stamps.
 - That a puzzle has no hole, symmetry, rectangular pieces or straight first tear, and that some
   piece is turned or flipped. That's checked on 1,800 puzzles with small pieces, and on two of every
   size.

@@ -19,7 +19,7 @@ pub data Question {
 pub type Puzzle {
   pub readonly question: Question,
   pub readonly answer: Division,
-  pub readonly rival_count: Size,  // how many other equal divisions the stars remove, flips and all
+  pub readonly rival_count: Size,  // how many other ways meet every condition but the stars
 }
   claim rules.holds_together(@question.sheet)
   claim rules.is_in_reading_order(@question.sheet) and rules.is_in_reading_order(@question.stars)
@@ -106,21 +106,22 @@ pub fn from_pieces(pieces: [Piece], edit rng: random.Rng) -> Puzzle {
 // needs a flip, or if that condition would leave its stars with nothing to rule out.
 pub fn Puzzle.face_up(self) -> Puzzle? {
   claim if result is some(puzzle) {
-    puzzle.question == Question { ..@question, is_face_up: true }
-      and puzzle.answer == @answer
-      and puzzle.rival_count == @rival_count
+    puzzle.question == Question { ..@question, is_face_up: true } and puzzle.answer == @answer
   }
 
   if not are_face_up(@answer) { return none }
-  if not @question.stars.is_empty() and not has_face_up_rival(@question) { return none }
 
-  Puzzle { ..self, question: Question { ..@question, is_face_up: true } }
+  has_stars = not @question.stars.is_empty()
+  rival_count = if has_stars { count_face_up_rivals(@question) } else { 0 }
+  if has_stars and rival_count == 0 { return none }
+
+  Puzzle { question: Question { ..@question, is_face_up: true }, answer: @answer, rival_count }
 }
 
-// Whether the stars rule out some equal division that needs no flip.
-fn has_face_up_rival(question: Question) -> Bool {
+// Returns how many of the equal divisions that need no flip the stars rule out.
+fn count_face_up_rivals(question: Question) -> Size {
   proved require rules.is_in_reading_order(question.sheet)
-  claim if result {
+  claim if result > 0 {
     any pieces: [Piece] {
       question.is_divided_by(pieces)
         and rules.needs_no_flip(pieces)
@@ -129,13 +130,13 @@ fn has_face_up_rival(question: Question) -> Bool {
   }
 
   all = divisions.find_all(question.sheet, question.piece_count)
-  rival = all.first_where(pieces => are_face_up(pieces) and not stars.allow(question.stars, pieces))
-    else return false
+  rivals = all.filter(pieces => are_face_up(pieces) and not stars.allow(question.stars, pieces))
+  rival = rivals.first() else return 0
   if rival.size != question.piece_count or not is_equal_division(question.sheet, rival) {
     panic("the search has to find only equal divisions")
   }
 
-  true
+  rivals.size
 }
 
 fn are_face_up(pieces: [Piece]) -> Bool {

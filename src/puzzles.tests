@@ -67,5 +67,5 @@ test "a puzzle can't forbid flips if its stars rule out only divisions that need
 
   // Just one of this puzzle's three rivals is face up.
   needed = maker.make(Recipe { piece_count: 4, piece_size: 6, needs_stars: true, seed: 15 })
-  expect needed.face_up()?.rival_count == 3
+  expect needed.rival_count == 3 and needed.face_up()?.rival_count == 1
 }
