@@ -220,6 +220,36 @@ test "a series is still printed and recorded if its pictures can't be saved" wit
   })
 }
 
+fn warning_about(numbers: Str) -> Text {
+  "tear: the record may now list {numbers}; delete any that you won't publish\n"
+}
+
+test "a run whose pictures can't be saved names the numbers that it recorded" with scenarios {
+  with_tool(() => {
+    write_file("printed.txt", "3x7-5 January\n")
+    write_file("afile", "not a folder\n")
+    expect run_command("--seed 1 --count 2 --record printed.txt --out afile") == CommandResult {
+      exit_code: 1,
+      stdout: plain_runs("", [1, 2]).stdout,
+      stderr: "tear: \"afile\": it isn't a folder\n" + warning_about("3x7-1, 3x7-2"),
+    }
+  })
+}
+
+test "a run whose disk fails just after the record is replaced names its numbers" with scenarios {
+  with_tool(() => {
+    write_file("printed.txt", "3x7-5\n")
+    scenarios.set_disk_fault(:error_after(1))
+    run = run_command("--seed 1 --count 2 --record printed.txt")
+    expect read_file("printed.txt") == "3x7-5\n3x7-1\n3x7-2\n"
+    expect run == CommandResult {
+      exit_code: 1,
+      stderr: "tear: \"printed.txt\": the system reported an error\n"
+        + warning_about("3x7-1, 3x7-2"),
+    }
+  })
+}
+
 test "a picture never replaces the record" with scenarios {
   with_tool(() => {
     write_file("spring/3x7-1-key.svg", "2x6-2\n")

@@ -1,0 +1,32 @@
+#!/usr/bin/env python3
+# Runs the built program, $PROGRAM, with its standard output sent where the text would be lost.
+import os
+import subprocess
+from pathlib import Path
+
+
+def run_into(path, mode, *options):
+    with open(path, mode) as output:
+        command = [os.environ["PROGRAM"], *options]
+        run = subprocess.run(command, stdout=output, stderr=subprocess.PIPE, text=True)
+    return run.returncode, run.stderr.splitlines()
+
+
+def warning_about(record):
+    numbers = ", ".join(Path(record).read_text().splitlines())
+    return f"tear: the record may now list {numbers}; delete any that you won't publish"
+
+
+# A file that's open only for reading can't be written either. Not every system has /dev/full.
+unwritable = [("/dev/null", "r")] + ([("/dev/full", "w")] if os.path.exists("/dev/full") else [])
+lost = "The program couldn't write its standard output."
+for output in unwritable:
+    # The longest series is more than the output's buffer holds, and its numbers are more than a
+    # log keeps of one value.
+    for seed, count in [("1", "1"), (str(10**19), "60")]:
+        options = ["--seed", seed, "--count", count]
+        run = run_into(*output, *options)
+        assert run == (101, [lost]), run
+        run = run_into(*output, *options, "--record", "lost.txt")
+        assert run == (101, [warning_about("lost.txt"), lost]), run
+        os.remove("lost.txt")
