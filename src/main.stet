@@ -137,6 +137,12 @@ fn main() -> u8 {
   claim before Console.print(_) { has_saved_any_record() }
   claim before io.write_stdout(_) { has_saved_any_record() }
 
+  // Once the record is saved, either everything gets out, or the editor is warned.
+  claim after io.update(_, _, _, _) returned _ {
+    io.print_error called
+      or (result == 0 and save_pictures never failed and Stdout.flush returned :done)
+  }
+
   options = cli.read<Options>("tear") catch e { return cli.report(e) }
   made = make_puzzles(options) catch e { return io.report(1, "tear: {e}") }
 

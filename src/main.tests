@@ -284,6 +284,49 @@ test "whatever cuts a run short, the record keeps its lines and has all that got
   })
 }
 
+// This is the exit code after a kill or a power cut.
+const killed = 137
+
+test "whatever fails, a run that has added to the record names its numbers once" with scenarios {
+  set_time_limit(120s)
+  with_tool(() => {
+    write_file("printed.txt", "2x6-2\n")
+    run = simulate(() => run_command("-s 43 --count 2 --record printed.txt --out spring"))
+    if run.exit_code == 0 {
+      expect run.stderr == ""
+    } else if run.exit_code != killed and read_file("printed.txt") != "2x6-2\n" {
+      expect run.stderr.count(warning_about("3x7-43, 3x7-45")) == 1
+    }
+  })
+}
+
+test "a failed run that can't have added to a record doesn't say that it may have" with scenarios {
+  options = each(
+    "--count 2 --out taken",
+    "--count 2 --record printed.txt --seed {u64.max_value()}",
+    "--record club/wrong.txt",
+    "--record club",
+  )
+  with_tool(() => {
+    write_file("taken", "")
+    write_file("club/wrong.txt", "March\n")
+    run = run_command(options)
+    expect run.exit_code == 1 and not run.stderr.contains("may now list")
+  })
+}
+
+test "a run whose record is spoiled before it can be replaced names no numbers" with scenarios {
+  with_tool(() => {
+    write_file("printed.txt", "2x6-2\n")
+    scenarios.set_disk_fault(:slow(2s))
+    run = scenarios.start_command("-s 1 --record printed.txt")
+    scenarios.wait(1s)
+    write_file("printed.txt", "2x6-2\nMarch\n")
+    expect run.wait_for_exit(1m) == 1 and read_file("printed.txt") == "2x6-2\nMarch\n"
+    expect run.stderr().contains("line 2") and not run.stderr().contains("may now list")
+  })
+}
+
 test "a record that can't be written fails the run" with scenarios {
   with_tool(() => {
     write_file("printed.txt", "2x6-2")
