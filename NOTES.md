@@ -26,6 +26,8 @@
 13. A record means the same whichever line ends it has.
 14. The key's count of other ways is exactly the number of ways, besides the answer, that meet every
     printed condition but the one about stars.
+15. A run that fails after adding to the record names the numbers that it added, unless it's cut
+    short, as by a kill or a closed pipe.
 
 ## Other rules
 - A sheet is rejected if a straight tear divides it equally, even one that the stars would rule out.
@@ -52,8 +54,8 @@
 - `--face-up` alone isn't a series, so it saves no column and accepts a near rectangle.
 - With `--face-up`, a mirror image of an earlier sheet or of the previous piece is still a repeat,
   and last time's answer is shown even if it has a flipped piece.
-- A series that runs out, or whose record is wrong or can't be read or written, prints no puzzle,
-  saves no picture and leaves the record as it was. A missing record then stays missing.
+- A series that runs out, or whose record is wrong or can't be read, leaves the record as it was,
+  and doesn't say that it may list anything new. A missing record then stays missing.
 - A picture that can't be saved stops the rest of that puzzle's pictures, but not other puzzles'.
 - A picture that would replace the record counts as one that can't be saved.
 - A missing record is made, but its folder isn't.

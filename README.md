@@ -82,8 +82,14 @@ and CR alone each end one line, in any mix.
     4x9-stars-12 February, a hard one
 
 If a series runs out, or its record has any other line or can't be read or written, nothing is
-printed or saved. But a run that's cut short, or whose disk fails just as the record is replaced,
-may have recorded puzzles that it never printed.
+printed and no picture is saved. If a picture can't be saved or the text can't be written, the new
+numbers stay in the record, and the error is followed by a line that names them:
+
+    tear: the record may now list 3x7-1, 3x7-2; delete any that you won't publish
+
+If they stay, the next column may give the answer to a puzzle that nobody saw. A failure while the
+record is being saved gives that line too. It's then uncertain whether the numbers are there, so
+look. A run that's cut short, as by a kill or a closed pipe, may record puzzles without saying so.
 
 Each run makes the record's last puzzle again, and all those with as many stamps as the new ones.
 For 500 default puzzles that takes about a tenth of a second, but a large puzzle takes as long as it
@@ -116,6 +122,10 @@ turning a puzzle into text or SVG, are only tested.
 - With `--record`, no puzzle is printed and no picture is saved until the record has been saved.
   Adding numbers to a record's text keeps every byte that it had. That this text is what's saved,
   and that it has the right numbers, is only tested.
+- A run that has saved the record, and then fails to save a picture or to write its text, warns that
+  the record may list its numbers, unless it's cut short. No run warns twice, and none that succeeds
+  warns at all. It's only tested that the warning has the right words and numbers, that it follows a
+  failure in the record's own save, and that other failed runs don't give it.
 
 **Checked on every puzzle.** It's proved that these hold for any puzzle that passes the checks:
 - Its sheet holds together.

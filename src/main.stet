@@ -1,5 +1,6 @@
 import cli
 import io
+import system
 import ./maker { PieceCount, PieceSize, Recipe }
 import ./pages
 import ./plain_text
@@ -89,7 +90,8 @@ fn save_picture(path: Path, svg: Str, record_path: Path?) {
   io.save(path, svg)
 }
 
-fn make_puzzles(options: Options) -> Series {
+// `maybe_recorded` gets the puzzles that this may have added to a record, even if it fails.
+fn make_puzzles(options: Options, edit maybe_recorded: Series?) -> Series {
   first = Recipe {
     piece_count: options.pieces,
     piece_size: options.size,
@@ -103,51 +105,37 @@ fn make_puzzles(options: Options) -> Series {
 
   count = options.count else 1
   file = options.record else return series.choose(first, count, [], options.face_up)
-  choose_and_record(first, count, options.face_up, file.path())
+  choose_and_record(first, count, options.face_up, file.path(), edit maybe_recorded)
 }
 
 // Other runs wait while the series is chosen, and the record is then replaced in one step.
-fn choose_and_record(first: Recipe, count: series.Count, is_face_up: Bool, path: Path) -> Series {
-  var recorded: Series? = none
+fn choose_and_record(
+  first: Recipe,
+  count: series.Count,
+  is_face_up: Bool,
+  path: Path,
+  edit maybe_recorded: Series?,
+) -> Series {
   io.update(path, found => {
+    // If the record is edited meanwhile, this runs again, and its earlier choice wasn't saved.
+    maybe_recorded = none
     contents = found else []
     chosen = series.choose(first, count, record.parse(contents), is_face_up)
-    recorded = chosen
+    maybe_recorded = chosen
     record.extended(contents, chosen.entries.map(entry => entry.recipe))
   })
 
-  recorded else panic("an update that succeeds has chosen a series")
+  maybe_recorded else panic("an update that succeeds has chosen a series")
 }
 
-spec fn has_saved_any_record() -> Bool {
-  any cli.read<Options>(_, _, _, _, _) returned options {
-    options.record is none or io.update returned _
-  }
-}
-
-fn main() -> u8 {
-  // A print ends the program if its reader has left, so every file is saved before the first one.
-  claim before io.save(_, _) { Console.print never called }
-  claim before io.update(_, _, _, _) { Console.print never called }
-  claim never uses files except [io.make_folders, io.is_same_file, io.save, io.update]
-  claim never uses Stdout except [Console.print, io.write_stdout, cli.read, cli.report]
-
-  // With a record, no puzzle gets out until the record has been saved.
-  claim before io.save(_, _) { has_saved_any_record() }
-  claim before Console.print(_) { has_saved_any_record() }
-  claim before io.write_stdout(_) { has_saved_any_record() }
-
-  // Once the record is saved, either everything gets out, or the editor is warned.
-  claim after io.update(_, _, _, _) returned _ {
-    io.print_error called
-      or (result == 0 and save_pictures never failed and Stdout.flush returned :done)
-  }
-
-  options = cli.read<Options>("tear") catch e { return cli.report(e) }
-  made = make_puzzles(options) catch e { return io.report(1, "tear: {e}") }
+// Returns the exit code.
+fn save_and_print(made: Series, options: Options) -> u8 {
+  claim if result == 0 { save_pictures never failed and Stdout.flush returned :done }
 
   var output = List<Text>(), failures = List<io.Error>()
   for at, entry in made.entries {
+    invariant if failures.is_empty() { save_pictures never failed }
+
     if at > 0 { output.push("") }
     output.append(text_for(entry, options.answer))
     if options.out is some(folder) {
@@ -166,5 +154,59 @@ fn main() -> u8 {
   }
 
   Console.print(output.join("\n"))
-  0
+
+  // The runtime would report lost output just like this, but only after main has returned.
+  match Stdout.flush() {
+    :done => 0
+    :failed(:closed) => 141
+    :failed(_) => io.report(101, "The program couldn't write its standard output.")
+  }
+}
+
+fn warn_of_recorded(entries: [Entry]) {
+  numbers = system.unquoted_line(entries.map(entry => entry.recipe.sheet_number()).join(", "))
+  Log.line("tear: the record may now list {numbers}; delete any that you won't publish")
+}
+
+spec fn has_saved_any_record() -> Bool {
+  any cli.read<Options>(_, _, _, _, _) returned options {
+    options.record is none or io.update returned _
+  }
+}
+
+fn main() -> u8 {
+  // A print ends the program if its reader has left, so every file is saved before the first one.
+  claim before io.save(_, _) { Console.print never called }
+  claim before io.update(_, _, _, _) { Console.print never called }
+  claim never uses files except [io.make_folders, io.is_same_file, io.save, io.update]
+  claim never uses Stdout except [
+    Console.print,
+    Stdout.flush,
+    io.write_stdout,
+    cli.read,
+    cli.report,
+  ]
+
+  // With a record, no puzzle gets out until the record has been saved.
+  claim before io.save(_, _) { has_saved_any_record() }
+  claim before Console.print(_) { has_saved_any_record() }
+  claim before io.write_stdout(_) { has_saved_any_record() }
+
+  // Once the record is saved, either everything gets out, or the editor is warned.
+  claim after io.update(_, _, _, _) returned _ {
+    warn_of_recorded called
+      or (result == 0 and save_pictures never failed and Stdout.flush returned :done)
+  }
+
+  claim warn_of_recorded.calls.size <= 1
+  claim if result == 0 { warn_of_recorded never called }
+
+  options = cli.read<Options>("tear") catch e { return cli.report(e) }
+  var maybe_recorded: Series? = none
+  exit_code = save_and_print(make_puzzles(options, edit maybe_recorded), options) catch e {
+    io.report(1, "tear: {e}")
+  }
+
+  if exit_code != 0 and maybe_recorded is some(chosen) { warn_of_recorded(chosen.entries) }
+  exit_code
 }

@@ -28,5 +28,5 @@ for output in unwritable:
         run = run_into(*output, *options)
         assert run == (101, [lost]), run
         run = run_into(*output, *options, "--record", "lost.txt")
-        assert run == (101, [warning_about("lost.txt"), lost]), run
+        assert run == (101, [lost, warning_about("lost.txt")]), run
         os.remove("lost.txt")
