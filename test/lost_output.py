@@ -30,3 +30,9 @@ for output in unwritable:
         run = run_into(*output, *options, "--record", "lost.txt")
         assert run == (101, [lost, warning_about("lost.txt")]), run
         os.remove("lost.txt")
+
+# Replacing the record would leave standard output going to a file with no name.
+Path("printed.txt").write_text("3x7-5 January\n")
+run = run_into("printed.txt", "a", "--seed", "1", "--record", "printed.txt", "--out", "spring")
+assert run == (1, ["tear: standard output is the record, so the text would be lost"]), run
+assert Path("printed.txt").read_text() == "3x7-5 January\n" and not os.path.exists("spring")
