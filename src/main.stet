@@ -73,6 +73,8 @@ fn pictures_for(entry: Entry, previous: Entry?, has_column: Bool) -> List<Pictur
   pictures
 }
 
+fn standard_output() -> Path { "/dev/stdout" }
+
 // Adds a line to the output for each picture that it saves.
 fn save_pictures(folder: Path, pictures: [Picture], record_path: Path?, edit output: List<Text>) {
   io.make_folders(folder)
@@ -191,6 +193,10 @@ fn main() -> u8 {
   claim before io.save(_, _) { has_saved_any_record() }
   claim before Console.print(_) { has_saved_any_record() }
   claim before io.write_stdout(_) { has_saved_any_record() }
+
+  // No save replaces the file that standard output goes to, which would lose the text.
+  claim before io.update(path, _, _, _) { io.is_same_file(path, standard_output()) returned false }
+  claim before io.save(path, _) { io.is_same_file(path, standard_output()) returned false }
 
   // Once the record is saved, either everything gets out, or the editor is warned.
   claim after io.update(_, _, _, _) returned _ {

@@ -36,3 +36,19 @@ Path("printed.txt").write_text("3x7-5 January\n")
 run = run_into("printed.txt", "a", "--seed", "1", "--record", "printed.txt", "--out", "spring")
 assert run == (1, ["tear: standard output is the record, so the text would be lost"]), run
 assert Path("printed.txt").read_text() == "3x7-5 January\n" and not os.path.exists("spring")
+
+# That's so whichever name either has.
+os.symlink("printed.txt", "linked.txt")
+os.link("printed.txt", "twin.txt")
+for output in ["printed.txt", "linked.txt", "twin.txt"]:
+    for record in ["./printed.txt", "linked.txt", "twin.txt"]:
+        assert run_into(output, "a", "--record", record) == run, (output, record)
+        assert Path(record).read_text() == "3x7-5 January\n"
+
+# Any other file gets the text, even one that's named like a picture.
+os.mkdir("spring")
+taken = 'tear: "spring/3x7-1-key.svg (standard output)": it already exists'
+for output, expected in [("spring/text.txt", (0, [])), ("spring/3x7-1-key.svg", (1, [taken]))]:
+    run = run_into(output, "w", "--seed", "1", "--out", "spring")
+    assert run == expected, run
+    assert "To make it again" in Path(output).read_text()
