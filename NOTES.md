@@ -57,7 +57,8 @@
 - A series that runs out, or whose record is wrong or can't be read, leaves the record as it was,
   and doesn't say that it may list anything new. A missing record then stays missing.
 - A picture that can't be saved stops the rest of that puzzle's pictures, but not other puzzles'.
-- A picture that would replace the record counts as one that can't be saved.
+- A picture that would replace the record, or the file that standard output goes to, counts as one
+  that can't be saved.
 - A missing record is made, but its folder isn't.
 - A number in the record starts its line, and is spelled as it's printed, so `3x7-01` is refused.
 - A line of just spaces or tabs is blank. A note or a comment needn't be UTF-8, and the record may

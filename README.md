@@ -91,6 +91,10 @@ If they stay, the next column may give the answer to a puzzle that nobody saw. A
 record is being saved gives that line too. It's then uncertain whether the numbers are there, so
 look. A run that's cut short, as by a kill or a closed pipe, may record puzzles without saying so.
 
+If standard output goes to the record itself, as with `>> printed.txt`, the run fails, and prints,
+saves and records nothing. Don't give a record a second name by a hard link. Each run replaces the
+file, so the two would drift apart, and a sheet could repeat.
+
 Each run makes the record's last puzzle again, and all those with as many stamps as the new ones.
 For 500 default puzzles that takes about a tenth of a second, but a large puzzle takes as long as it
 first did.
@@ -122,6 +126,8 @@ turning a puzzle into text or SVG, are only tested.
 - With `--record`, no puzzle is printed and no picture is saved until the record has been saved.
   Adding numbers to a record's text keeps every byte that it had. That this text is what's saved,
   and that it has the right numbers, is only tested.
+- Neither the record nor a picture is saved until the system has said that it isn't the file at
+  /dev/stdout. That this catches a redirection, even through a link, is only tested.
 - A run that has saved the record, and then fails to save a picture or to write its text, warns that
   the record may list its numbers, unless it's cut short. No run warns twice, and none that succeeds
   warns at all. It's only tested that the warning has the right words and numbers, that it follows a

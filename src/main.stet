@@ -89,6 +89,10 @@ fn save_picture(path: Path, svg: Str, record_path: Path?) {
     fail io.Error { path: "{path.display()} (the record)", reason: :exists }
   }
 
+  if io.is_same_file(path, standard_output()) {
+    fail io.Error { path: "{path.display()} (standard output)", reason: :exists }
+  }
+
   io.save(path, svg)
 }
 
@@ -110,6 +114,12 @@ fn make_puzzles(options: Options, edit maybe_recorded: Series?) -> Series {
   choose_and_record(first, count, options.face_up, file.path(), edit maybe_recorded)
 }
 
+data OutputIsRecord {}
+
+OutputIsRecord is Shown {
+  fn text(self) -> LogLine { "standard output is the record, so the text would be lost" }
+}
+
 // Other runs wait while the series is chosen, and the record is then replaced in one step.
 fn choose_and_record(
   first: Recipe,
@@ -118,6 +128,8 @@ fn choose_and_record(
   path: Path,
   edit maybe_recorded: Series?,
 ) -> Series {
+  if io.is_same_file(path, standard_output()) { fail OutputIsRecord {} }
+
   io.update(path, found => {
     // If the record is edited meanwhile, this runs again, and its earlier choice wasn't saved.
     maybe_recorded = none
