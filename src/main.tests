@@ -486,10 +486,10 @@ test "a series is face up without a record too" with scenarios {
 
 test "a face-up run that runs out prints, saves and records nothing" with scenarios {
   set_time_limit(120s)
-  record_option = each("", " --record printed.txt")
-  stderr = "tear: ran out of new sheets: found 0 of 1 puzzles; larger pieces give more sheets\n"
+  (option, count) = each(("", 1), (" --record printed.txt", 1), (" --count 2", 2))
+  stderr = "tear: ran out of new sheets: found 0 of {count} puzzles; few face-up sheets need stars, so try without --stars\n"
   with_tool(() => {
-    expect run_command("--pieces 2 --size 4 --stars --face-up --seed 1 --out spring{record_option}")
+    expect run_command("--pieces 2 --size 4 --stars --face-up --seed 1 --out spring{option}")
       == CommandResult { exit_code: 1, stderr }
     expect read_file("spring/2x4-stars-1-puzzle.svg") is none and read_file("printed.txt") is none
   })
