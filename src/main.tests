@@ -494,3 +494,23 @@ test "a face-up run that runs out prints, saves and records nothing" with scenar
     expect read_file("spring/2x4-stars-1-puzzle.svg") is none and read_file("printed.txt") is none
   })
 }
+
+test "every kind of run that runs out gives the advice that suits its options" with scenarios {
+  (stars, face_up) = (each("", "--stars"), each("", "--face-up"))
+  (kind, wanted) = each(("", 1), ("--count 3", 3), ("--count 2 --record printed.txt", 2))
+  options = "--pieces {each(2..5)} {stars} {face_up} --seed {u64.max_value()}"
+  advice = if stars != "" and face_up != "" {
+    "few face-up sheets need stars, so try without --stars"
+  } else {
+    "larger pieces give more sheets"
+  }
+
+  with_tool(() => {
+    // There's just one seed to try.
+    found = run_command(options).stdout.count("To make it again")
+    stderr = "tear: ran out of new sheets: found {found} of {wanted} puzzles; {advice}\n"
+    if found < wanted {
+      expect run_command("{options} {kind}") == CommandResult { exit_code: 1, stderr }
+    }
+  })
+}
