@@ -48,7 +48,7 @@ given seed, or a random one, and then each next seed. A puzzle is passed over if
 
 The run fails, and prints and saves nothing, if 1,000 seeds in a row are passed over or there are no
 more seeds. Few puzzles with stars are left, so `--stars --face-up` often runs out with two pieces,
-and with large pieces it can take minutes.
+and with large pieces it can take minutes. Its error then says to try without `--stars`.
 
 A seed keeps its sheet, stars, answer and sheet number. So its pictures have the same names as
 without `--face-up`, and replace those in the same folder. But where its key says how many other
@@ -67,7 +67,7 @@ each next seed. Each makes the puzzle that it would alone, which is passed over 
 - `--face-up` is given, and would pass over it.
 
 The series runs out if 1,000 seeds in a row are passed over, or there are no more seeds. Larger
-pieces give more sheets.
+pieces give more sheets, but may not help with `--stars --face-up`.
 
 With `--out`, each puzzle gets a third picture, such as `3x7-1-column.svg`, which is 130 mm wide and
 190 mm high. It has the puzzle, and below it the answer to the previous one, if there was one, with

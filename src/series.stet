@@ -41,11 +41,20 @@ pub fn Series.previous(self, position: Size) -> Entry? {
   if position == 0 { @last_recorded } else { @entries[position - 1] }
 }
 
-pub data RanOut { found: Size, wanted: Count }
+pub table Advice | message: LogLine {
+  larger_pieces  | "larger pieces give more sheets"
+  no_stars       | "few face-up sheets need stars, so try without --stars"
+}
+
+fn advice_for(recipe: Recipe, is_face_up: Bool) -> Advice {
+  if recipe.needs_stars and is_face_up { :no_stars } else { :larger_pieces }
+}
+
+pub data RanOut { found: Size, wanted: Count, advice: Advice }
 
 pub RanOut is Shown {
   fn text(self) -> LogLine {
-    "ran out of new sheets: found {@found} of {@wanted} puzzles; larger pieces give more sheets"
+    "ran out of new sheets: found {@found} of {@wanted} puzzles; {@advice.message}"
   }
 }
 
@@ -115,7 +124,7 @@ pub fn choose_alone(first: Recipe, is_face_up: Bool) -> Entry {
     if passed_in_a_row == max_passed_in_a_row { break }
   }
 
-  fail RanOut { found: 0, wanted: 1 }
+  fail RanOut { found: 0, wanted: 1, advice: advice_for(first, is_face_up) }
 }
 
 // Tries each seed in turn, from the first recipe's, for puzzles that can follow the recorded ones.
@@ -148,7 +157,7 @@ pub fn choose(first: Recipe, count: Count, recorded: [Recipe], is_face_up: Bool)
     }
   }
 
-  fail RanOut { found: series.entries.size, wanted: count }
+  fail RanOut { found: series.entries.size, wanted: count, advice: advice_for(first, is_face_up) }
 }
 
 spec fn has_sheets_of_size(sheets: [List<Cell>], size: Int, recorded: [Recipe]) -> Bool {

@@ -135,8 +135,8 @@ test "a sheet has to be at least three stamps short of a rectangle" {
 test "the largest seed is tried, and then the series runs out" {
   last = recipe_of(3, 7, u64.max_value())
   expect seeds(last, 1) == [u64.max_value()]
-  expect seeds(last, 2) fails RanOut { found: 1, wanted: 2 }
-  expect seeds(last, 1, [last]) fails RanOut { found: 0, wanted: 1 }
+  expect seeds(last, 2) fails RanOut { found: 1, wanted: 2, .. }
+  expect seeds(last, 1, [last]) fails RanOut { found: 0, wanted: 1, .. }
 }
 
 // No other seed from 22 to 2022 gives the sheet of seed 1022, or that of seed 2022.
@@ -145,7 +145,7 @@ test "a series survives 999 seeds in a row that are passed over, twice, but not 
   recorded =
     List.filled_by(2000, at => recipe_of(3, 7, u64(22 + at))).filter(recipe => recipe.seed != 1022)
   expect seeds(recipe_of(3, 7, 23), 2, recorded) == [1022, 2022]
-  expect seeds(recipe_of(3, 7, 22), 1, recorded[..1000]) fails RanOut { found: 0, wanted: 1 }
+  expect seeds(recipe_of(3, 7, 22), 1, recorded[..1000]) fails RanOut { found: 0, wanted: 1, .. }
 }
 
 test "seeds that aren't face up count toward the same 1,000 as those that repeat" {
@@ -158,6 +158,7 @@ test "seeds that aren't face up count toward the same 1,000 as those that repeat
   expect seeds(recipe_of(3, 7, 22), 1, recorded, is_face_up: true) fails RanOut {
     found: 0,
     wanted: 1,
+    ..,
   }
 }
 
@@ -177,5 +178,5 @@ test "a face-up puzzle that's alone is the first that the model accepts" (
 test "the largest seed is tried for a face-up puzzle, and then the run runs out" {
   last = u64.max_value()
   expect choose_alone(recipe_of(3, 8, last - 1), true).recipe.seed == last
-  expect choose_alone(recipe_of(3, 7, last), true) fails RanOut { found: 0, wanted: 1 }
+  expect choose_alone(recipe_of(3, 7, last), true) fails RanOut { found: 0, wanted: 1, .. }
 }
