@@ -216,6 +216,7 @@ fn main() -> u8 {
       or (result == 0 and save_pictures never failed and Stdout.flush returned :done)
   }
 
+  claim before Console.print(_) { Stdout.flush never called }  // So that flush covers all the text.
   claim warn_of_recorded.calls.size <= 1
   claim if result == 0 { warn_of_recorded never called }
 
