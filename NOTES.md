@@ -1,9 +1,7 @@
 # Notes
 
 ## Open questions about the spec
-- With `--face-up`, should a seed be passed over if its stars only rule out divisions that need a
-  flip, as those of 3x7-17 do? The ticket doesn't list that reason, but such stars break rule 5, and
-  the seed has to keep them. So it's passed over, which makes `--stars --face-up` puzzles scarcer.
+None.
 
 ## Rules that must always hold
 1. The pieces in the key use every stamp of the sheet, and none twice.

@@ -67,7 +67,8 @@ each next seed. Each makes the puzzle that it would alone, which is passed over 
 - `--face-up` is given, and would pass over it.
 
 The series runs out if 1,000 seeds in a row are passed over, or there are no more seeds. Larger
-pieces give more sheets, but may not help with `--stars --face-up`.
+pieces give more sheets, but may not help with `--stars --face-up`. A starred series with two pieces
+can run out even without `--face-up`: at the default size, the first 3,000 seeds have six sheets.
 
 With `--out`, each puzzle gets a third picture, such as `3x7-1-column.svg`, which is 130 mm wide and
 190 mm high. It has the puzzle, and below it the answer to the previous one, if there was one, with

@@ -1,4 +1,5 @@
 # Reviews
+The owner has since settled all ten questions below. README.md and NOTES.md say what holds today.
 
 ## 2027-01-08, at 0462856
 **No bug found.** But `--face-up` knowingly departs from its ticket, and that costs more than
