@@ -6,6 +6,10 @@ import ./rules
 pub data Cell { x: Int, y: Int }
 
 // The eight ways to put a shape down. A flip swaps left and right, and comes before the turn.
+//
+// Keep the rows in this order. The maker lists a piece's places in it, so another order would
+// change the puzzle that each sheet number makes. And a key's caption names the first pose that
+// fits, so the face-up ones have to come first, or it could speak of a flip that isn't needed.
 pub table Pose  | is_face_up: Bool | description: Str {
   upright       | true             | "moved along"
   right         | true             | "turned right"
@@ -91,64 +95,62 @@ pub fn to_corner(shape: [Cell], pose: Pose) -> Motion {
   Motion { pose, dx: -box.left, dy: -box.top }
 }
 
-// Returns a motion that lays one shape exactly on the other, if they're the same shape. It prefers
-// the poses that come first, so it flips only if it has to.
-pub fn find_motion(from: [Cell], to: [Cell]) -> Motion? {
-  require not from.is_empty()
-  claim if result is not none { rules.same_shape(from, to) }
-  claim if result is some(motion) and motion.pose.is_face_up {
-    rules.same_without_flipping(from, to)
-  }
-
-  for pose in Pose.all {
-    for target in to {
-      motion = Motion.between(from[0], target, pose)
-      moved = motion.move(from)
-      if moved.all(cell => to.has(cell)) and to.all(cell => moved.has(cell)) { return motion }
-    }
-  }
-
-  none
-}
-
-// Whether one shape can be laid on the other without flipping it.
-pub fn turns_onto(from: [Cell], to: [Cell]) -> Bool {
-  require not from.is_empty()
-  claim if result { rules.same_without_flipping(from, to) }
-
-  find_motion(from, to) is some(motion) and motion.pose.is_face_up
-}
-
-// Whether one shape can be turned or flipped to match the other. A series compares each sheet with
-// hundreds of others, so this tries just one slide for each pose, where `find_motion` tries many.
-pub fn is_same_shape(from: [Cell], to: [Cell]) -> Bool {
+// Whether one shape, in this pose, can be slid exactly onto the other. Every comparison of shapes
+// comes down to this one, and differs only in which poses it tries.
+pub fn slides_onto(pose: Pose, from: [Cell], to: [Cell]) -> Bool {
   require not from.is_empty(), not to.is_empty()
   claim if result { rules.same_shape(from, to) }
-  claim if rules.holds_together(from) and rules.same_shape(from, to) { result }
+  claim if result and pose.is_face_up { rules.same_without_flipping(from, to) }
+  claim if geometry.slides_onto(pose, from, to) { result }
+
+  motion = line_up(pose, from, to)
+  if not from.all(cell => to.has(motion.apply(cell))) { return false }
+
+  moved = motion.move(from)
+  to.all(cell => moved.has(cell))
+}
+
+// Returns the first pose in which one shape slides onto the other, if they're the same shape.
+pub fn find_pose(from: [Cell], to: [Cell]) -> Pose? {
+  require not from.is_empty(), not to.is_empty()
+  claim if result is not none { rules.same_shape(from, to) }
+  claim if result is some(pose) and pose.is_face_up { rules.same_without_flipping(from, to) }
+  claim if rules.holds_together(from) and rules.same_shape(from, to) { result is not none }
 
   for at, pose in Pose.all {
     invariant every tried in Pose.all[..at] { not geometry.slides_onto(tried, from, to) }
 
-    if slides_onto(pose, from, to) { return true }
+    if slides_onto(pose, from, to) { return pose }
   }
 
   proof if rules.holds_together(from) and rules.same_shape(from, to) {
     geometry.copies_match(from, from, to, from[0])
   }
 
-  false
+  none
 }
 
-fn slides_onto(pose: Pose, from: [Cell], to: [Cell]) -> Bool {
+// Whether one shape can be turned or flipped to match the other.
+pub fn is_same_shape(from: [Cell], to: [Cell]) -> Bool {
   require not from.is_empty(), not to.is_empty()
   claim if result { rules.same_shape(from, to) }
-  claim if geometry.slides_onto(pose, from, to) { result }
+  claim if rules.holds_together(from) and rules.same_shape(from, to) { result }
 
-  motion = Motion.between(first_cell(from, pose), first_cell(to, :upright), pose)
-  if not from.all(cell => to.has(motion.apply(cell))) { return false }
+  find_pose(from, to) is not none
+}
 
-  moved = motion.move(from)
-  to.all(cell => moved.has(cell))
+// Whether one shape can be laid on the other without flipping it.
+pub fn turns_onto(from: [Cell], to: [Cell]) -> Bool {
+  require not from.is_empty(), not to.is_empty()
+  claim if result { rules.same_without_flipping(from, to) }
+
+  Pose.all.any(pose => pose.is_face_up and slides_onto(pose, from, to))
+}
+
+// Returns the only motion with this pose that could lay one shape on the other, which is the one
+// that brings their first cells together.
+fn line_up(pose: Pose, from: [Cell], to: [Cell]) -> Motion {
+  Motion.between(first_cell(from, pose), first_cell(to, :upright), pose)
 }
 
 // Returns the cell that comes first in reading order when the shape is in this pose.

@@ -20,13 +20,14 @@ test "each pose does what its description says" {
 test "the motion between two copies is found" (pose: Pose, dx: i8, dy: i8) {
   shape = cells_of(".##/##./.#.")
   motion = Motion { pose, dx, dy }
-  expect find_motion(shape, motion.move(shape).reversed()) == motion
+  moved = motion.move(shape).reversed()
+  expect find_pose(shape, moved) == pose and line_up(pose, shape, moved) == motion
 }
 
-test "no motion joins different shapes" {
-  expect find_motion(cells_of("###/#.."), cells_of("###/.#.")) is none
-  expect find_motion(cells_of("###"), cells_of("####")) is none
-  expect find_motion(cells_of("####"), cells_of("###")) is none
+test "no pose joins different shapes" {
+  expect find_pose(cells_of("###/#.."), cells_of("###/.#.")) is none
+  expect find_pose(cells_of("###"), cells_of("####")) is none
+  expect find_pose(cells_of("####"), cells_of("###")) is none
 }
 
 test "a copy is the same shape, however it lies" (pose: Pose, dx: i8, dy: i8) {

@@ -102,21 +102,15 @@ fn places_beside(sheet: [Cell], shape: [Cell]) -> List<Place> {
 // Whether a sheet would look wrong or be too easy, although the rules might accept it.
 fn is_dull(pieces: [Piece]) -> Bool {
   sheet = pieces.join([])
-  pieces.all(piece => pose_matches(pieces[0], :upright, piece))
+  pieces.all(piece => grid.slides_onto(:upright, pieces[0], piece))
     or is_rectangle(pieces[0])
     or is_symmetrical(sheet)
     or has_hole(sheet)
     or tears.can_start_straight(pieces)
 }
 
-// Whether one shape, in this pose, can be slid onto the other.
-fn pose_matches(shape: [Cell], pose: Pose, other: [Cell]) -> Bool {
-  Set.of(grid.to_corner(shape, pose).move(shape))
-    == Set.of(grid.to_corner(other, :upright).move(other))
-}
-
 fn is_symmetrical(shape: [Cell]) -> Bool {
-  Pose.all.any(pose => pose != :upright and pose_matches(shape, pose, shape))
+  Pose.all.any(pose => pose != :upright and grid.slides_onto(pose, shape, shape))
 }
 
 fn is_rectangle(shape: [Cell]) -> Bool {

@@ -194,7 +194,7 @@ test "a caption for each pose fits beside one for each other" {
     solved =
       maker.make(Recipe { piece_count: 3, piece_size: 5, needs_stars: false, seed: u64(seed) })
     poses = solved.answer[1..].map(
-      piece => grid.find_motion(solved.answer[0], piece)?.pose else panic("no match")
+      piece => grid.find_pose(solved.answer[0], piece) else panic("no match")
     )
     if pairs.add(poses) { expect_tidy_pages(solved) }
 

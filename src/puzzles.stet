@@ -66,7 +66,7 @@ pub fn from_pieces(pieces: [Piece], edit rng: random.Rng) -> Puzzle {
     result.question.sheet.size == pieces.sum(piece => piece.size)
   }
 
-  answer = in_reading_order(pieces)
+  answer = sorted_division(pieces)
   sheet = grid.in_reading_order(answer.flat_map(piece => piece))
   prove sheet.size == answer.sum(piece => piece.size)
   if not is_equal_division(sheet, answer) { fail Rejection.not_an_equal_division }
@@ -145,7 +145,9 @@ fn are_face_up(pieces: [Piece]) -> Bool {
   pieces.all(piece => pieces.all(other => grid.turns_onto(piece, other)))
 }
 
-fn in_reading_order(pieces: [Piece]) -> Division {
+// Lists each piece's stamps in reading order, and the pieces by their first stamps, as the search
+// does.
+fn sorted_division(pieces: [Piece]) -> Division {
   claim result.size == pieces.size
   claim result.sum(piece => piece.size) == pieces.sum(piece => piece.size)
 
@@ -164,5 +166,5 @@ fn is_equal_division(sheet: [Cell], pieces: [Piece]) -> Bool {
   sheet.all(cell => pieces.sum(piece => piece.count(stamp => stamp == cell)) == 1)
     and pieces.all(piece => piece.all(cell => sheet.has(cell)))
     and pieces.all(piece => grid.is_connected(piece))
-    and pieces.all(piece => grid.find_motion(pieces[0], piece) is not none)
+    and pieces.all(piece => grid.is_same_shape(pieces[0], piece))
 }

@@ -43,9 +43,9 @@ pub fn letter(position: Int) -> Char { Char("ABCD"[position]) }
 pub fn caption(puzzle: Puzzle, position: Int) -> List<Text> {
   if position == 0 { return ["{letter(0)}"] }
 
-  motion = grid.find_motion(puzzle.answer[0], puzzle.answer[position])
+  pose = grid.find_pose(puzzle.answer[0], puzzle.answer[position])
     else panic("the pieces have one shape")
-  steps = motion.pose.description.replace(", ", ",\n")
+  steps = pose.description.replace(", ", ",\n")
   "{letter(position)} is {letter(0)} {steps}".lines().map(line => copy line)
 }
 
