@@ -1,5 +1,6 @@
 // These tests run the real main on a simulated machine.
 import server/scenarios { CommandResult, check_concurrent, read_file, run_command, write_file }
+import ./samples { recipe_of }
 
 fn with_tool(scene: fn()) { scenarios.run(main, autostart: false, scene) }
 
@@ -102,7 +103,7 @@ test "--out makes the folder and saves both pictures" with scenarios {
 }
 
 test "--out saves the puzzle that's printed, and keeps the answer to the key" with scenarios {
-  solved = maker.make(Recipe { piece_count: 4, piece_size: 6, needs_stars: true, seed: 3 })
+  solved = maker.make(recipe_of(4, 6, 3, needs_stars: true))
   name = "4x6-stars-3"
   with_tool(() => {
     plain = run_command("-p 4 -n 6 --stars -s 3").stdout
@@ -341,7 +342,7 @@ test "a series saves columns, each with the answer to the puzzle before it" with
     write_file("printed.txt", "3x7-5 January\n2x6-2\n3x7-28\n3x7-29\n# Spring\n")
     run = run_command("--pieces 3 --size 4 --seed 6 --count 2 --record printed.txt --out spring")
 
-    var last = Recipe { piece_count: 3, piece_size: 7, needs_stars: false, seed: 29 }
+    var last = recipe_of(3, 7, 29)
     var printed = List<Text>()
     for seed in [u64(7), 9] {
       saved = ["puzzle", "key", "column"].map(kind => "Saved 3x4-{seed}-{kind}.svg\n")
@@ -470,7 +471,7 @@ test "a record can mix puzzles that are face up with others" with scenarios {
     expect read_file("printed.txt") == "{before}3x7-25\n3x7-26\n3x7-29\n3x7-30\n"
 
     // February's answer has a flipped piece.
-    february = Recipe { piece_count: 3, piece_size: 7, needs_stars: false, seed: 2 }
+    february = recipe_of(3, 7, 2)
     march = maker.make(Recipe { ..february, seed: 25 }).face_up() else panic("it needs a flip")
     last_time = pages.LastTime { solved: maker.make(february), sheet_number: "3x7-2" }
     expect read_file("year/3x7-25-column.svg") == pages.column(march.question, "3x7-25", last_time)

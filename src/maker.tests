@@ -1,6 +1,7 @@
 import ./divisions
 import ./large_model
 import ./model
+import ./samples { recipe_of }
 import ./sketch { cells_of, pieces_of }
 
 // `all` has every equal division of the puzzle's sheet.
@@ -18,16 +19,16 @@ fn expect_good_puzzle(recipe: Recipe, puzzle: Puzzle, all: [Division]) {
 }
 
 // The model is too slow for larger pieces.
-type SmallSize = Int where 4 <= it <= 7
+type SolvableSize = Int where 4 <= it <= 7
 
 test "the model finds the key's answer and no other" (
   piece_count: PieceCount,
-  piece_size: SmallSize,
+  piece_size: SolvableSize,
   needs_stars: Bool,
   seed: u64,
 ) {
   set_time_limit(120s)
-  recipe = Recipe { piece_count, piece_size, needs_stars, seed }
+  recipe = recipe_of(piece_count, piece_size, seed, needs_stars)
   puzzle = make(recipe)
   all = model.equal_divisions(puzzle.question.sheet, piece_count)
   expect_good_puzzle(recipe, puzzle, all.keys())
@@ -36,12 +37,7 @@ test "the model finds the key's answer and no other" (
 
 test "the large model finds the key's answer and no other, at every size" {
   set_time_limit(120s)
-  recipe = Recipe {
-    piece_count: each(2..5),
-    piece_size: each(4..17),
-    needs_stars: each(false, true),
-    seed: 1,
-  }
+  recipe = recipe_of(each(2..5), each(4..17), 1, needs_stars: each(false, true))
 
   puzzle = make(recipe)
   all = large_model.equal_divisions(puzzle.question.sheet, recipe.piece_count)
@@ -52,7 +48,7 @@ test "the large model finds the key's answer and no other, at every size" {
 test "a large sheet has the same number of divisions from every side" {
   set_time_limit(120s)
   piece_count = each(2, 3, 4)
-  puzzle = make(Recipe { piece_count, piece_size: each(9, 11), needs_stars: true, seed: 1 })
+  puzzle = make(recipe_of(piece_count, each(9, 11), 1, needs_stars: true))
   for pose in Pose.all {
     sheet = grid.in_reading_order(puzzle.question.sheet.map(cell => pose.apply(cell)))
     expect divisions.find_all(sheet, piece_count).size == puzzle.rival_count + 1
@@ -64,7 +60,7 @@ test "a face-up puzzle has one answer under its own conditions, and needs any st
   (piece_count, piece_size) = each((2, 7), (3, 5), (4, 4))
   var with_stars = 0, without_stars = 0
   for seed in u64(0)..60 {
-    plain = make(Recipe { piece_count, piece_size, needs_stars: seed % 2 == 0, seed })
+    plain = make(recipe_of(piece_count, piece_size, seed, needs_stars: seed % 2 == 0))
     all = model.equal_divisions(plain.question.sheet, piece_count).keys()
     expect (plain.face_up() is not none) == model.can_be_face_up(plain.answer, all)
 
@@ -79,7 +75,7 @@ test "a face-up puzzle has one answer under its own conditions, and needs any st
 }
 
 test "a seed repeats its puzzle, and other seeds make others" {
-  recipe = Recipe { piece_count: 3, piece_size: 8, needs_stars: false, seed: 0 }
+  recipe = recipe_of(3, 8, 0)
   expect make(recipe) == make(recipe)
 
   sheets = List.filled_by(20, seed => make(Recipe { ..recipe, seed: u64(seed) }).question.sheet)
@@ -101,7 +97,7 @@ test "no puzzle has a hole, a symmetry, rectangles, no turned piece or a straigh
   piece_count = each(2..5)
   piece_size = each(4..10)
   for seed in 0..100 {
-    puzzle = make(Recipe { piece_count, piece_size, needs_stars: false, seed: u64(seed) })
+    puzzle = make(recipe_of(piece_count, piece_size, u64(seed)))
     expect model.flaws(puzzle.answer) == []
   }
 }

@@ -1,11 +1,11 @@
 import random
 import ./grid { Cell }
 import ./large_model
-import ./maker { PieceCount, Recipe }
+import ./maker { PieceCount }
 import ./model
 import ./plain_text
 import ./puzzles
-import ./samples
+import ./samples { recipe_of }
 import ./sketch { cells_of, pieces_of }
 import ./svg_reader { Area }
 
@@ -18,7 +18,7 @@ test "the puzzle shows the sheet and its stars, and no hint of the pieces" (
   needs_stars: Bool,
   seed: u64,
 ) {
-  question = maker.make(Recipe { piece_count, piece_size: 6, needs_stars, seed }).question
+  question = maker.make(recipe_of(piece_count, 6, seed, needs_stars)).question
   svg = puzzle(question, "1")
   [stamps] = drawings(svg) else panic("expected one drawing")
   expect stamps.map(stamp => stamp.cell) == grid.in_reading_order(question.sheet)
@@ -33,7 +33,7 @@ test "the key gives each piece its own tint, in the sheet and apart from it" (
   needs_stars: Bool,
   seed: u64,
 ) {
-  solved = maker.make(Recipe { piece_count, piece_size: 6, needs_stars, seed })
+  solved = maker.make(recipe_of(piece_count, 6, seed, needs_stars))
   shown = drawings(key(solved, "1"))
   apart = shown[1..]
   expect shown[0] == apart.join([])
@@ -108,7 +108,7 @@ test "following a caption turns piece A into the piece that's drawn above it" {
 }
 
 test "a caption with a flip and a turn says which way to flip" {
-  solved = maker.make(Recipe { piece_count: 3, piece_size: 7, needs_stars: false, seed: 104 })
+  solved = maker.make(recipe_of(3, 7, 104))
   expect svg_reader.read(key(solved, "1")).drawings[2].caption?.text
     == "B is A flipped left to right, then turned right"
 }
@@ -179,20 +179,14 @@ fn each_long_puzzle() -> Puzzle {
 test "very wide and very tall sheets fit too" { expect_tidy_pages(each_long_puzzle()) }
 
 test "long captions don't run together in narrow columns" {
-  expect_tidy_pages(maker.make(Recipe {
-    piece_count: 3,
-    piece_size: 7,
-    needs_stars: false,
-    seed: 104,
-  }))
+  expect_tidy_pages(maker.make(recipe_of(3, 7, 104)))
 }
 
 test "a caption for each pose fits beside one for each other" {
   set_time_limit(120s)
   var pairs = Set<List<grid.Pose>>()
   for seed in 0..3000 {
-    solved =
-      maker.make(Recipe { piece_count: 3, piece_size: 5, needs_stars: false, seed: u64(seed) })
+    solved = maker.make(recipe_of(3, 5, u64(seed)))
     poses = solved.answer[1..].map(
       piece => grid.find_pose(solved.answer[0], piece) else panic("no match")
     )
@@ -244,7 +238,7 @@ fn expect_good_column(question: Question, previous: Puzzle) {
 test "a column shows its puzzle above last time's answer, and both fit at every size" {
   set_time_limit(120s)
   sample = samples.each_puzzle()
-  small = maker.make(Recipe { piece_count: 2, piece_size: 4, needs_stars: true, seed: 1 })
+  small = maker.make(recipe_of(2, 4, 1, needs_stars: true))
   expect_good_column(sample.question, small)
   expect_good_column(small.question, sample)
   expect_good_column(sample.question, sample)
@@ -290,7 +284,7 @@ test "a key counts just the other ways that meet every printed condition but the
   for piece_count in 2..=4 {
     for piece_size in 4..=8 {
       for seed in u64(0)..50 {
-        plain = maker.make(Recipe { piece_count, piece_size, needs_stars: seed < 45, seed })
+        plain = maker.make(recipe_of(piece_count, piece_size, seed, needs_stars: seed < 45))
         face_up = plain.face_up() else continue
         (plain_ways, face_up_ways) = (other_ways(plain), other_ways(face_up))
         expect_count_in_key(plain, plain_ways)

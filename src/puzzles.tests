@@ -1,4 +1,5 @@
-import ./maker { Recipe }
+import ./maker
+import ./samples { recipe_of }
 import ./sketch { cells_of, pieces_of }
 
 fn puzzle_of(sketch: Str) -> Puzzle {
@@ -56,16 +57,16 @@ test "a puzzle that needs only turning can forbid flips, and nothing else about 
 }
 
 test "a puzzle whose answer needs a flip can't forbid flips" {
-  recipe = Recipe { piece_count: 3, piece_size: 7, needs_stars: false, seed: 2 }
+  recipe = recipe_of(3, 7, 2)
   expect maker.make(recipe).face_up() is none
 }
 
 test "a puzzle can't forbid flips if its stars rule out only divisions that need one" {
-  needless = maker.make(Recipe { piece_count: 3, piece_size: 7, needs_stars: false, seed: 17 })
+  needless = maker.make(recipe_of(3, 7, 17))
   expect are_face_up(needless.answer) and not needless.question.stars.is_empty()
   expect needless.face_up() is none
 
   // Just one of this puzzle's three rivals is face up.
-  needed = maker.make(Recipe { piece_count: 4, piece_size: 6, needs_stars: true, seed: 15 })
+  needed = maker.make(recipe_of(4, 6, 15, needs_stars: true))
   expect needed.rival_count == 3 and needed.face_up()?.rival_count == 1
 }

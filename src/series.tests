@@ -1,16 +1,8 @@
 import ./large_model
 import ./maker { PieceCount }
 import ./model
+import ./samples { recipe_of }
 import ./sketch { cells_of }
-
-fn recipe_of(
-  piece_count: PieceCount,
-  piece_size: maker.PieceSize,
-  seed: u64,
-  needs_stars: Bool = false,
-) -> Recipe {
-  Recipe { piece_count, piece_size, needs_stars, seed }
-}
 
 fn seeds(
   first: Recipe,
@@ -67,15 +59,15 @@ fn expect_model_series(first: Recipe, count: Count, recorded: [Recipe], is_face_
 }
 
 // Small pieces repeat most often.
-type SmallSize = Int where 4 <= it <= 6
+type RepetitiveSize = Int where 4 <= it <= 6
 type SmallCount = Int where 1 <= it <= 8
 
 test "a series has the puzzles that the model chooses" (
   piece_count: PieceCount,
-  piece_size: SmallSize,
+  piece_size: RepetitiveSize,
   seed: u64,
   count: SmallCount,
-  recorded: List<(PieceCount, SmallSize, u8, Bool)>,
+  recorded: List<(PieceCount, RepetitiveSize, u8, Bool)>,
 ) {
   set_time_limit(120s)
   expect_model_series(
@@ -90,7 +82,7 @@ test "a face-up series has the puzzles that the model chooses, even if it runs o
   set_time_limit(120s)
   first = each(
     recipe_of(3, 7, 1),
-    recipe_of(4, 5, 1, true),
+    recipe_of(4, 5, 1, needs_stars: true),
     recipe_of(2, 5, 1),
     recipe_of(4, 4, 1),
     recipe_of(2, 4, 1),
@@ -101,13 +93,18 @@ test "a face-up series has the puzzles that the model chooses, even if it runs o
 
 test "the longest series agrees with the model too, even if it runs out" {
   set_time_limit(120s)
-  first =
-    each(recipe_of(3, 7, 1), recipe_of(3, 7, 1, true), recipe_of(2, 5, 1), recipe_of(2, 6, 1, true))
+  first = each(
+    recipe_of(3, 7, 1),
+    recipe_of(3, 7, 1, needs_stars: true),
+    recipe_of(2, 5, 1),
+    recipe_of(2, 6, 1, needs_stars: true),
+  )
   expect_model_series(first, 60, [], false)
 }
 
 test "a recorded sheet isn't repeated with other stars or another number of pieces" {
-  in_two = List.filled_by(100, seed => Entry(recipe_of(2, 6, u64(seed), seed % 2 == 0)))
+  in_two =
+    List.filled_by(100, seed => Entry(recipe_of(2, 6, u64(seed), needs_stars: seed % 2 == 0)))
   var repeats = 0
   for seed in u64(0)..100 {
     first = recipe_of(3, 4, seed)
@@ -164,7 +161,7 @@ test "seeds that aren't face up count toward the same 1,000 as those that repeat
 
 test "a face-up puzzle that's alone is the first that the model accepts" (
   piece_count: PieceCount,
-  piece_size: SmallSize,
+  piece_size: RepetitiveSize,
   seed: u32,
 ) {
   set_time_limit(120s)
