@@ -5,7 +5,8 @@ import ./maker { PieceCount, PieceSize, Recipe }
 import ./pages
 import ./plain_text
 import ./record
-import ./series { Entry, Series }
+import ./requests { Entry, Request }
+import ./series { Series }
 import ./wording
 
 // Makes a puzzle in which a ragged sheet of stamps has to be torn into pieces of the same shape.
@@ -98,20 +99,21 @@ fn save_picture(path: Path, svg: Str, record_path: Path?) {
 
 // `maybe_recorded` gets the puzzles that this may have added to a record, even if it fails.
 fn make_puzzles(options: Options, edit maybe_recorded: Series?) -> Series {
-  first = Recipe {
+  recipe = Recipe {
     piece_count: options.pieces,
     piece_size: options.size,
     needs_stars: options.stars,
     seed: options.seed else u64(Random.below(random_seeds)),
   }
 
+  request = Request { recipe, is_face_up: options.face_up }
   if not options.is_series() {
-    return Series { last_recorded: none, entries: [series.choose_alone(first, options.face_up)] }
+    return Series { last_recorded: none, entries: [requests.choose_alone(request)] }
   }
 
   count = options.count else 1
-  file = options.record else return series.choose(first, count, [], options.face_up)
-  choose_and_record(first, count, options.face_up, file.path(), edit maybe_recorded)
+  file = options.record else return series.choose(request, count, [])
+  choose_and_record(request, count, file.path(), edit maybe_recorded)
 }
 
 data OutputIsRecord {}
@@ -122,9 +124,8 @@ OutputIsRecord is Shown {
 
 // Other runs wait while the series is chosen, and the record is then replaced in one step.
 fn choose_and_record(
-  first: Recipe,
+  request: Request,
   count: series.Count,
-  is_face_up: Bool,
   path: Path,
   edit maybe_recorded: Series?,
 ) -> Series {
@@ -134,7 +135,7 @@ fn choose_and_record(
     // If the record is edited meanwhile, this runs again, and its earlier choice wasn't saved.
     maybe_recorded = none
     contents = found else []
-    chosen = series.choose(first, count, record.parse(contents), is_face_up)
+    chosen = series.choose(request, count, record.parse(contents))
     maybe_recorded = chosen
     record.extended(contents, chosen.entries.map(entry => entry.recipe))
   })

@@ -21,6 +21,8 @@ pub fn Recipe.sheet_number(self) -> Text {
   "{@piece_count}x{@piece_size}{stars}-{@seed}"
 }
 
+pub fn Recipe.stamp_count(self) -> Int { @piece_count * @piece_size }
+
 // Each side that a new copy shares with the sheet makes that place this many times as likely.
 // Pieces that only just touch are too easy to see.
 const snugness = 8.0

@@ -2,6 +2,9 @@
 import ./maker { PieceCount, PieceSize, Recipe }
 import ./puzzles { Puzzle }
 
+// Small pieces repeat most often.
+pub type RepetitiveSize = Int where 4 <= it <= 6
+
 pub fn recipe_of(
   piece_count: PieceCount,
   piece_size: PieceSize,

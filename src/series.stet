@@ -1,61 +1,18 @@
-// Chooses puzzles by trying seeds in turn, for a regular column, which mustn't repeat itself, or
-// for a puzzle that's face up.
+// Chooses the puzzles for a regular column, which mustn't repeat itself.
 import ./grid { Cell }
 import ./maker { Recipe }
 import ./proofs/counting
 import ./puzzles { Puzzle }
+import ./requests { Entry, RanOut, Request }
 import ./rules
 
 pub type Count = Int where 1 <= it <= 60
-
-const max_passed_in_a_row = 1000
-
-// A puzzle, with the recipe that makes it.
-pub type Entry { pub readonly recipe: Recipe, pub readonly puzzle: Puzzle }
-  claim @puzzle == maker.make(@recipe) or @puzzle == maker.make(@recipe).face_up()
-  claim @puzzle.question.sheet.size == stamp_count(@recipe)
-
-pub fn Entry.new(recipe: Recipe) -> Entry { Entry { recipe, puzzle: maker.make(recipe) } }
-
-// Returns none if the puzzle has to be face up, and can't be.
-fn entry_for(recipe: Recipe, is_face_up: Bool) -> Entry? {
-  claim if result is some(entry) { entry.recipe == recipe and entry.is_as_asked(is_face_up) }
-
-  puzzle = maker.make(recipe)
-  Entry { recipe, puzzle: if is_face_up { try puzzle.face_up() } else { puzzle } }
-}
-
-spec fn Entry.is_as_asked(self, is_face_up: Bool) -> Bool {
-  @puzzle.question.is_face_up == is_face_up
-    and if is_face_up {
-      rules.needs_no_flip(@puzzle.answer)
-    } else {
-      @puzzle == maker.make(@recipe)
-    }
-}
 
 pub data Series { last_recorded: Entry?, entries: List<Entry> }
 
 // Returns the puzzle before the one at this position.
 pub fn Series.previous(self, position: Size) -> Entry? {
   if position == 0 { @last_recorded } else { @entries[position - 1] }
-}
-
-pub table Advice | message: LogLine {
-  larger_pieces  | "larger pieces give more sheets"
-  no_stars       | "few face-up sheets need stars, so try without --stars"
-}
-
-fn advice_for(recipe: Recipe, is_face_up: Bool) -> Advice {
-  if recipe.needs_stars and is_face_up { :no_stars } else { :larger_pieces }
-}
-
-pub data RanOut { found: Size, wanted: Count, advice: Advice }
-
-pub RanOut is Shown {
-  fn text(self) -> LogLine {
-    "ran out of new sheets: found {@found} of {@wanted} puzzles; {@advice.message}"
-  }
 }
 
 spec fn repeats_sheet(puzzle: Puzzle, earlier: Puzzle) -> Bool {
@@ -91,78 +48,44 @@ spec fn Series.changes_pieces(self) -> Bool {
     }
 }
 
-// No seed from the first recipe's up to `end` makes a puzzle that can be face up.
-spec fn are_passed_over(first: Recipe, end: Int) -> Bool {
-  every seed: u64 {
-    if first.seed <= seed < end { maker.make(Recipe { ..first, seed }).face_up() is none }
-  }
-}
-
-// Tries each seed in turn, from the first recipe's, for a puzzle that isn't part of a series.
-pub fn choose_alone(first: Recipe, is_face_up: Bool) -> Entry {
-  claim if succeeds { result.is_as_asked(is_face_up) }
-  claim if not is_face_up { succeeds and result.recipe == first }
-
-  // It takes the first puzzle that it can, and tries exactly 1,000 seeds, if there are that many.
-  claim if succeeds {
-    result.recipe == Recipe { ..first, seed: result.recipe.seed }
-      and first.seed <= result.recipe.seed < first.seed + 1000
-      and are_passed_over(first, result.recipe.seed)
-  }
-
-  claim if fails { are_passed_over(first, first.seed + 1000) }
-
-  var passed_in_a_row = 0
-  for seed in first.seed..=u64.max_value() {
-    invariant passed_in_a_row == seed - first.seed and passed_in_a_row < max_passed_in_a_row
-    invariant are_passed_over(first, seed)
-    invariant is_face_up or passed_in_a_row == 0
-
-    if entry_for(Recipe { ..first, seed }, is_face_up) is some(entry) { return entry }
-
-    passed_in_a_row += 1
-    if passed_in_a_row == max_passed_in_a_row { break }
-  }
-
-  fail RanOut { found: 0, wanted: 1, advice: advice_for(first, is_face_up) }
-}
-
-// Tries each seed in turn, from the first recipe's, for puzzles that can follow the recorded ones.
-pub fn choose(first: Recipe, count: Count, recorded: [Recipe], is_face_up: Bool) -> Series {
+// Chooses puzzles that can follow the recorded ones. The search for each starts just after the seed
+// of the one before.
+pub fn choose(request: Request, count: Count, recorded: [Recipe]) -> Series {
   claim if succeeds { result.entries.size == count }
   claim if succeeds { result.last_recorded?.recipe == recorded.last() }
   claim if succeeds { result.has_new_sheets(recorded) and result.changes_pieces() }
   claim if succeeds {
-    every entry in result.entries { entry.is_as_asked(is_face_up) }
+    every entry in result.entries { entry.is_as_asked(request) }
   }
 
-  var sheets = sheets_of_size(stamp_count(first), recorded)
-  var series = Series { last_recorded: recorded.last().map(recipe => Entry(recipe)), entries: [] }
-  var passed_in_a_row = 0
-  for seed in first.seed..=u64.max_value() {
+  var sheets = sheets_of_size(request.recipe.stamp_count(), recorded)
+  var series = Series { last_recorded: last_entry(recorded), entries: [] }
+  var seed = request.recipe.seed
+  loop {
     invariant series.has_new_sheets(recorded) and series.changes_pieces()
-    invariant every chosen in series.entries { chosen.is_as_asked(is_face_up) }
+    invariant every chosen in series.entries { chosen.is_as_asked(request) }
     invariant every chosen in series.entries { sheets.has(chosen.puzzle.question.sheet) }
 
-    if entry_for(Recipe { ..first, seed }, is_face_up) is some(entry)
-        and not is_passed_over(entry.puzzle, sheets, series.previous(series.entries.size)) {
-      proof other_sizes_are_no_repeats(entry.puzzle, sheets, recorded)
-      passed_in_a_row = 0
-      sheets.push(entry.puzzle.question.sheet)
-      series.entries.push(entry)
-      if series.entries.size == count { return series }
-    } else {
-      passed_in_a_row += 1
-      if passed_in_a_row == max_passed_in_a_row { break }
-    }
+    previous = series.previous(series.entries.size)
+    entry =
+      request.with_seed(seed).find(next => can_follow(next.puzzle, sheets, previous)) else break
+    proof other_sizes_are_no_repeats(entry.puzzle, sheets, recorded)
+    sheets.push(entry.puzzle.question.sheet)
+    series.entries.push(entry)
+    if series.entries.size == count { return series }
+
+    seed = entry.recipe.seed.checked_add(1) else break
   }
 
-  fail RanOut { found: series.entries.size, wanted: count, advice: advice_for(first, is_face_up) }
+  fail RanOut { request, found: series.entries.size, wanted: count }
 }
+
+// A record doesn't say which puzzles were face up, but a seed has the same answer either way.
+fn last_entry(recorded: [Recipe]) -> Entry? { Request { recipe: try recorded.last() }.entry() }
 
 spec fn has_sheets_of_size(sheets: [List<Cell>], size: Int, recorded: [Recipe]) -> Bool {
   every earlier: Entry {
-    if recorded.has(earlier.recipe) and stamp_count(earlier.recipe) == size {
+    if recorded.has(earlier.recipe) and earlier.recipe.stamp_count() == size {
       sheets.has(earlier.puzzle.question.sheet)
     }
   }
@@ -173,7 +96,7 @@ fn sheets_of_size(size: Int, recorded: [Recipe]) -> List<List<Cell>> {
   claim has_sheets_of_size(result, size, recorded)
 
   recorded
-    .filter(recipe => stamp_count(recipe) == size)
+    .filter(recipe => recipe.stamp_count() == size)
     .map(recipe => maker.make(recipe).question.sheet)
 }
 
@@ -184,23 +107,23 @@ proof fn other_sizes_are_no_repeats(puzzle: Puzzle, sheets: [List<Cell>], record
 
   prove every earlier: Entry {
     if repeats_sheet(puzzle, earlier.puzzle) {
-      puzzle.question.sheet.size == stamp_count(earlier.recipe)
+      puzzle.question.sheet.size == earlier.recipe.stamp_count()
     }
   } by {
     counting.same_shapes_are_as_large(puzzle.question.sheet, earlier.puzzle.question.sheet)
   }
 }
 
-fn stamp_count(recipe: Recipe) -> Int { recipe.piece_count * recipe.piece_size }
+fn can_follow(puzzle: Puzzle, earlier_sheets: [List<Cell>], previous: Entry?) -> Bool {
+  claim if result {
+    every earlier in earlier_sheets { not rules.same_shape(puzzle.question.sheet, earlier) }
+  }
 
-fn is_passed_over(puzzle: Puzzle, earlier_sheets: [List<Cell>], previous: Entry?) -> Bool {
-  claim result
-    or every earlier in earlier_sheets { not rules.same_shape(puzzle.question.sheet, earlier) }
-  claim if previous is some(last) and repeats_piece(puzzle, last.puzzle) { result }
+  claim if result and previous is some(last) { not repeats_piece(puzzle, last.puzzle) }
 
-  is_nearly_a_rectangle(puzzle.question.sheet)
-    or (previous is some(last) and grid.is_same_shape(puzzle.answer[0], last.puzzle.answer[0]))
-    or earlier_sheets.any(earlier => grid.is_same_shape(puzzle.question.sheet, earlier))
+  not is_nearly_a_rectangle(puzzle.question.sheet)
+    and not (previous is some(last) and grid.is_same_shape(puzzle.answer[0], last.puzzle.answer[0]))
+    and not earlier_sheets.any(earlier => grid.is_same_shape(puzzle.question.sheet, earlier))
 }
 
 fn is_nearly_a_rectangle(sheet: [Cell]) -> Bool {

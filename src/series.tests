@@ -1,35 +1,23 @@
-import ./large_model
 import ./maker { PieceCount }
 import ./model
-import ./samples { recipe_of }
+import ./requests { face_up, model_can_be_face_up }
+import ./samples { RepetitiveSize, recipe_of }
 import ./sketch { cells_of }
 
-fn seeds(
-  first: Recipe,
-  count: Count,
-  recorded: [Recipe] = [],
-  is_face_up: Bool = false,
-) -> List<u64> {
-  choose(first, count, recorded, is_face_up).entries.map(entry => entry.recipe.seed)
+fn seeds(first: Recipe, count: Count, recorded: [Recipe] = []) -> List<u64> {
+  seeds_of(choose(Request { recipe: first }, count, recorded))
 }
 
-fn model_can_be_face_up(puzzle: Puzzle) -> Bool {
-  model.is_face_up(puzzle.answer)
-    and (puzzle.question.stars.is_empty()
-      or model.can_be_face_up(
-        puzzle.answer,
-        large_model.equal_divisions(puzzle.question.sheet, puzzle.answer.size).keys(),
-      ))
-}
+fn seeds_of(series: Series) -> List<u64> { series.entries.map(entry => entry.recipe.seed) }
 
 // A slow and obvious reading of the ticket. It returns too few recipes if the series runs out.
-fn model_series(first: Recipe, count: Int, recorded: [Recipe], is_face_up: Bool) -> List<Recipe> {
+fn model_series(request: Request, count: Int, recorded: [Recipe]) -> List<Recipe> {
   var earlier = recorded.map(recipe => maker.make(recipe).answer), chosen = List<Recipe>()
-  var next = first, start_of_gap = first.seed
+  var next = request.recipe, start_of_gap = request.recipe.seed
   while chosen.size < count and next.seed - start_of_gap < 1000 {
     puzzle = maker.make(next)
-    is_chosen =
-      model.can_follow(earlier, puzzle.answer) and (not is_face_up or model_can_be_face_up(puzzle))
+    is_chosen = model.can_follow(earlier, puzzle.answer)
+      and (not request.is_face_up or model_can_be_face_up(puzzle))
     if is_chosen {
       earlier.push(puzzle.answer)
       chosen.push(next)
@@ -43,9 +31,9 @@ fn model_series(first: Recipe, count: Int, recorded: [Recipe], is_face_up: Bool)
   chosen
 }
 
-fn expect_model_series(first: Recipe, count: Count, recorded: [Recipe], is_face_up: Bool) {
-  expected = model_series(first, count, recorded, is_face_up)
-  series = choose(first, count, recorded, is_face_up) catch e {
+fn expect_model_series(request: Request, count: Count, recorded: [Recipe]) {
+  expected = model_series(request, count, recorded)
+  series = choose(request, count, recorded) catch e {
     expect e.found == expected.size and expected.size < count
     return
   }
@@ -53,13 +41,11 @@ fn expect_model_series(first: Recipe, count: Count, recorded: [Recipe], is_face_
   expect series.entries.size == count and series.entries.map(entry => entry.recipe) == expected
   for at, entry in series.entries {
     plain = maker.make(entry.recipe)
-    expect entry.puzzle == if is_face_up { plain.face_up() } else { some(plain) }
+    expect entry.puzzle == if request.is_face_up { plain.face_up() } else { some(plain) }
     expect series.previous(at)?.recipe == (recorded + expected[..at]).last()
   }
 }
 
-// Small pieces repeat most often.
-type RepetitiveSize = Int where 4 <= it <= 6
 type SmallCount = Int where 1 <= it <= 8
 
 test "a series has the puzzles that the model chooses" (
@@ -71,10 +57,9 @@ test "a series has the puzzles that the model chooses" (
 ) {
   set_time_limit(120s)
   expect_model_series(
-    recipe_of(piece_count, piece_size, seed),
+    Request { recipe: recipe_of(piece_count, piece_size, seed) },
     count,
     recorded.map(((pieces, size, number, stars)) => recipe_of(pieces, size, number, stars)),
-    false,
   )
 }
 
@@ -88,7 +73,7 @@ test "a face-up series has the puzzles that the model chooses, even if it runs o
     recipe_of(2, 4, 1),
   )
   recorded = List.filled_by(10, at => Recipe { ..first, seed: u64(3 * at) })
-  expect_model_series(first, 15, recorded, true)
+  expect_model_series(face_up(first), 15, recorded)
 }
 
 test "the longest series agrees with the model too, even if it runs out" {
@@ -99,20 +84,19 @@ test "the longest series agrees with the model too, even if it runs out" {
     recipe_of(2, 5, 1),
     recipe_of(2, 6, 1, needs_stars: true),
   )
-  expect_model_series(first, 60, [], false)
+  expect_model_series(Request { recipe: first }, 60, [])
 }
 
 test "a recorded sheet isn't repeated with other stars or another number of pieces" {
-  in_two =
-    List.filled_by(100, seed => Entry(recipe_of(2, 6, u64(seed), needs_stars: seed % 2 == 0)))
+  in_two = List.filled_by(100, seed => recipe_of(2, 6, u64(seed), needs_stars: seed % 2 == 0))
+  outlines = in_two.map(recipe => model.shape_of(maker.make(recipe).question.sheet))
   var repeats = 0
   for seed in u64(0)..100 {
     first = recipe_of(3, 4, seed)
     outline = model.shape_of(maker.make(first).question.sheet)
-    twin = in_two.first_where(entry => model.shape_of(entry.puzzle.question.sheet) == outline)
-      else continue
+    twin = outlines.find(outline) else continue
     if seeds(first, 1) == [seed] { repeats += 1 }
-    expect seeds(first, 1, [twin.recipe, recipe_of(3, 7, 1)]) != [seed]
+    expect seeds(first, 1, [in_two[twin], recipe_of(3, 7, 1)]) != [seed]
   }
 
   expect repeats > 0
@@ -151,29 +135,6 @@ test "seeds that aren't face up count toward the same 1,000 as those that repeat
     .filled_by(1000, at => recipe_of(3, 7, u64(22 + at)))
     .filter(recipe => model.is_face_up(maker.make(recipe).answer))
   expect 300 < recorded.size < 700
-  expect seeds(recipe_of(3, 7, 23), 1, recorded, is_face_up: true) == [1022]
-  expect seeds(recipe_of(3, 7, 22), 1, recorded, is_face_up: true) fails RanOut {
-    found: 0,
-    wanted: 1,
-    ..,
-  }
-}
-
-test "a face-up puzzle that's alone is the first that the model accepts" (
-  piece_count: PieceCount,
-  piece_size: RepetitiveSize,
-  seed: u32,
-) {
-  set_time_limit(120s)
-  first = recipe_of(piece_count, piece_size, seed)
-  var expected = copy first
-  while not model_can_be_face_up(maker.make(expected)) { expected.seed += 1 }
-  expect choose_alone(first, true).recipe == expected
-  expect choose_alone(first, false) == Entry(first)
-}
-
-test "the largest seed is tried for a face-up puzzle, and then the run runs out" {
-  last = u64.max_value()
-  expect choose_alone(recipe_of(3, 8, last - 1), true).recipe.seed == last
-  expect choose_alone(recipe_of(3, 7, last), true) fails RanOut { found: 0, wanted: 1, .. }
+  expect seeds_of(choose(face_up(recipe_of(3, 7, 23)), 1, recorded)) == [1022]
+  expect choose(face_up(recipe_of(3, 7, 22)), 1, recorded) fails RanOut { found: 0, wanted: 1, .. }
 }
