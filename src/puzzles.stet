@@ -86,9 +86,7 @@ pub fn from_pieces(pieces: [Piece], edit rng: random.Rng) -> Puzzle {
     panic("the search has to find the answer, and the stars have to leave no other")
   }
 
-  if not rivals.all(rival => rival.size == answer.size and is_equal_division(sheet, rival)) {
-    panic("the search has to find only equal divisions")
-  }
+  check_rivals(sheet, answer.size, rivals)
 
   proof if not starred.is_empty() { counting.stars_have_no_repeats(starred, answer) }
   proof grouping.order_of_listing_is_ignored(starred)
@@ -131,12 +129,20 @@ fn count_face_up_rivals(question: Question) -> Size {
 
   all = divisions.find_all(question.sheet, question.piece_count)
   rivals = all.filter(pieces => are_face_up(pieces) and not stars.allow(question.stars, pieces))
-  rival = rivals.first() else return 0
-  if rival.size != question.piece_count or not is_equal_division(question.sheet, rival) {
-    panic("the search has to find only equal divisions")
+  check_rivals(question.sheet, question.piece_count, rivals)
+  rivals.size
+}
+
+// The search is proved to miss no division, but not to find only true ones. A false rival would
+// give a puzzle stars that it doesn't need, or a wrong count in its key.
+fn check_rivals(sheet: [Cell], piece_count: Int, rivals: [Division]) {
+  claim every rival in rivals {
+    rival.size == piece_count and rules.is_equal_division(sheet, rival)
   }
 
-  rivals.size
+  if not rivals.all(rival => rival.size == piece_count and is_equal_division(sheet, rival)) {
+    panic("the search has to find only equal divisions")
+  }
 }
 
 fn are_face_up(pieces: [Piece]) -> Bool {
