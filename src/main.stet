@@ -1,7 +1,7 @@
 import cli
 import io
 import system
-import ./maker { PieceCount, PieceSize, Recipe }
+import ./command_line { Options }
 import ./pages
 import ./plain_text
 import ./record
@@ -9,44 +9,10 @@ import ./requests { Entry, Request }
 import ./series { Series }
 import ./wording
 
-// Makes a puzzle in which a ragged sheet of stamps has to be torn into pieces of the same shape.
-data Options {
-  pieces: PieceCount = 3,  // how many pieces
-  size: PieceSize = 7,     // how many stamps in each piece
-  stars: Bool,             // keep looking until a sheet needs stars
-  face_up: Bool,           // try each next seed until no piece has to be flipped over
-  seed: u64?,              // make this numbered puzzle, and not a random one
-  answer: Bool,            // print the answer too
-  out: cli.File?,          // save the puzzle, its key and any column in this folder, as SVG
-  count: series.Count?,    // make a series of this many puzzles, in which no sheet repeats
-  record: cli.File?,       // make a series that follows the sheets in this file, and add it there
-}
-
-Options is cli.Cli {
-  pieces as "-p --pieces",
-  size as "-n --size",
-  seed as "-s --seed",
-  out as "-o --out FOLDER",
-  record as "--record FILE"
-}
-
-fn Options.is_series(self) -> Bool { @count is not none or @record is not none }
-
-// A seed that's chosen for the user is short enough to copy from a printed page.
-const random_seeds = 1_000_000
-
-// Returns the options that make this puzzle again.
-fn options_for(entry: Entry) -> Text {
-  recipe = entry.recipe
-  stars = if recipe.needs_stars { " --stars" } else { "" }
-  face_up = if entry.puzzle.question.is_face_up { " --face-up" } else { "" }
-  "--pieces {recipe.piece_count} --size {recipe.piece_size}{stars}{face_up} --seed {recipe.seed}"
-}
-
 fn text_for(entry: Entry, shows_answer: Bool) -> List<Text> {
   var lines: List<Text> = ["{wording.title}\n", plain_text.puzzle(entry.puzzle.question)]
   if shows_answer { lines.push(plain_text.key(entry.puzzle)) }
-  lines.push("To make it again: tear {options_for(entry)}")
+  lines.push("To make it again: tear {command_line.options_for(entry)}")
   lines
 }
 
@@ -99,14 +65,7 @@ fn save_picture(path: Path, svg: Str, record_path: Path?) {
 
 // `maybe_recorded` gets the puzzles that this may have added to a record, even if it fails.
 fn make_puzzles(options: Options, edit maybe_recorded: Series?) -> Series {
-  recipe = Recipe {
-    piece_count: options.pieces,
-    piece_size: options.size,
-    needs_stars: options.stars,
-    seed: options.seed else u64(Random.below(random_seeds)),
-  }
-
-  request = Request { recipe, is_face_up: options.face_up }
+  request = options.request()
   if not options.is_series() {
     return Series { last_recorded: none, entries: [requests.choose_alone(request)] }
   }
