@@ -25,8 +25,6 @@ pub Options is cli.Cli {
   record as "--record FILE"
 }
 
-pub fn Options.is_series(self) -> Bool { @count is not none or @record is not none }
-
 // A seed that's chosen for the user is short enough to copy from a printed page.
 const random_seeds = 1_000_000
 

@@ -1,6 +1,8 @@
 // These tests run the real main on a simulated machine.
 import server/scenarios { CommandResult, check_concurrent, read_file, run_command, write_file }
 import ./maker { Recipe }
+import ./pages
+import ./plain_text
 import ./samples { recipe_of }
 
 fn with_tool(scene: fn()) { scenarios.run(main, autostart: false, scene) }
