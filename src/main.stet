@@ -1,68 +1,12 @@
+// A run chooses its puzzles, records them, saves their pictures and prints their text, in that
+// order. If it fails once they may have been recorded, it ends with a warning.
 import cli
 import io
-import system
-import ./choosing { Choice }
+import ./choosing
 import ./command_line { Options }
 import ./pictures
 import ./printing { standard_output }
-import ./record
-import ./requests { Entry, Request }
-import ./series { Series }
-
-// `maybe_recorded` gets the puzzles that this may have added to a record, even if it fails.
-fn make_puzzles(options: Options, edit maybe_recorded: Series?) -> Choice {
-  request = options.request()
-  if options.record is some(file) {
-    :series(choose_and_record(request, options.count else 1, file.path(), edit maybe_recorded))
-  } else if options.count is some(count) {
-    :series(series.choose(request, count, []))
-  } else {
-    :alone(requests.choose_alone(request))
-  }
-}
-
-data OutputIsRecord {}
-
-OutputIsRecord is Shown {
-  fn text(self) -> LogLine { "standard output is the record, so the text would be lost" }
-}
-
-// Other runs wait while the series is chosen, and the record is then replaced in one step.
-fn choose_and_record(
-  request: Request,
-  count: series.Count,
-  path: Path,
-  edit maybe_recorded: Series?,
-) -> Series {
-  if io.is_same_file(path, standard_output()) { fail OutputIsRecord {} }
-
-  io.update(path, found => {
-    // If the record is edited meanwhile, this runs again, and its earlier choice wasn't saved.
-    maybe_recorded = none
-    contents = found else []
-    chosen = series.choose(request, count, record.parse(contents))
-    maybe_recorded = chosen
-    record.extended(contents, chosen.entries.map(entry => entry.recipe))
-  })
-
-  maybe_recorded else panic("an update that succeeds has chosen a series")
-}
-
-// Returns the exit code.
-fn save_and_print(choice: Choice, options: Options) -> u8 {
-  saved = pictures.save_all(choice, options)
-  text = printing.text_for(choice.entries(), saved.names, options.answer)
-  if saved.failures.is_empty() {
-    printing.print(text)
-  } else {
-    printing.print_with_failures(text, saved.failures)
-  }
-}
-
-fn warn_of_recorded(entries: [Entry]) {
-  numbers = system.unquoted_line(entries.map(entry => entry.recipe.sheet_number()).join(", "))
-  Log.line("tear: the record may now list {numbers}; delete any that you won't publish")
-}
+import ./recording { UncertainSave, warn_of_recorded }
 
 spec fn has_saved_any_record() -> Bool {
   any cli.read<Options>(_, _, _, _, _) returned options {
@@ -103,11 +47,23 @@ fn main() -> u8 {
   claim if result == 0 { warn_of_recorded never called }
 
   options = cli.read<Options>("tear") catch e { return cli.report(e) }
-  var maybe_recorded: Series? = none
-  exit_code = save_and_print(make_puzzles(options, edit maybe_recorded), options) catch e {
-    io.report(1, "tear: {e}")
+
+  choice = choosing.choose_and_record(options) catch e {
+    Log.line("tear: {e}")
+    if e is UncertainSave(save) { warn_of_recorded(save.entries) }
+    return 1
   }
 
-  if exit_code != 0 and maybe_recorded is some(chosen) { warn_of_recorded(chosen.entries) }
+  saved = pictures.save_all(choice, options)
+
+  entries = choice.entries()
+  text = printing.text_for(entries, saved.names, options.answer)
+  exit_code = if saved.failures.is_empty() {
+    printing.print(text)
+  } else {
+    printing.print_with_failures(text, saved.failures)
+  }
+
+  if exit_code != 0 and options.record is not none { warn_of_recorded(entries) }
   exit_code
 }
