@@ -1,4 +1,4 @@
-// Draws stamps, and the album page that they're mounted on.
+// Draws stamps and the tears between them, and scales a drawing to fit its place on a page.
 import markup
 import ./grid { Bounds, Cell }
 import ./tears { Perforation }

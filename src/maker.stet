@@ -15,7 +15,8 @@ pub type PieceSize = Int where 4 <= it <= 16
 // The same recipe always makes the same puzzle.
 pub data Recipe { piece_count: PieceCount, piece_size: PieceSize, needs_stars: Bool, seed: u64 }
 
-// Each recipe has its own number, so a new puzzle never replaces a different one's files.
+// Each recipe has its own number, which names it in a record and names its pictures. A face-up
+// puzzle has the same recipe as its plain twin, so the pictures of either replace the other's.
 pub fn Recipe.sheet_number(self) -> Text {
   stars = if @needs_stars { "-stars" } else { "" }
   "{@piece_count}x{@piece_size}{stars}-{@seed}"

@@ -19,6 +19,18 @@ const mount_overhead = mount_gap + 2 * padding
 
 const mount_width = page_width - 2 * margin
 
+// The most room that the sheet gets on the puzzle's page. The key gives it less, since the
+// separated pieces go below it, in up to two rows.
+const puzzle_sheet_height = 560
+const key_sheet_height = 400
+const key_piece_height = 170
+
+const title_size = 32
+const task_size = 17
+const body_size = 14
+const caption_size = 13
+const footer_size = 11
+
 const column_width_mm = 130
 const column_height_mm = 190
 
@@ -49,7 +61,7 @@ const piece_tints = [
 pub fn puzzle(question: Question, sheet_number: Str) -> Text {
   var page = Page.new(wording.title)
   page.add_paragraph(wording.instructions(question))
-  page.add_sheet(question.sheet, plain_stamps(question), 560)
+  page.add_sheet(question.sheet, plain_stamps(question), puzzle_sheet_height)
   page.finish(sheet_number)
 }
 
@@ -72,7 +84,7 @@ pub fn key(solved: Puzzle, sheet_number: Str) -> Text {
   page.add_sheet(
     solved.question.sheet,
     tinted.join([]) + [artwork.tear_lines(tears.tears(solved.answer))],
-    400,
+    key_sheet_height,
   )
   page.add_separated_pieces(solved, tinted)
   page.finish(sheet_number)
@@ -103,7 +115,7 @@ type Page { title: Text, parts: List<Html> = [], y: Int = 0 }
 
 fn Page.new(title: Str) -> Page {
   var page = Page { title, y: margin }
-  page.add_line(title, 32)
+  page.add_line(title, title_size)
   page.y += 8
   page
 }
@@ -116,9 +128,9 @@ fn Page.add_line(edit self, text: Str, font_size: Int) {
 fn line_height(font_size: Int) -> Int { font_size * 3 / 2 }
 
 // The first line is larger than the rest.
-fn Page.add_paragraph(edit self, lines: [Text], font_size: Int = 14) {
+fn Page.add_paragraph(edit self, lines: [Text], font_size: Int = body_size) {
   for at, line in lines {
-    @add_line(line, if at == 0 { 17 } else { font_size })
+    @add_line(line, if at == 0 { task_size } else { font_size })
   }
 }
 
@@ -171,7 +183,7 @@ fn Page.add_separated_pieces(edit self, solved: Puzzle, drawings: [List<Html>]) 
   column_width = (mount_width - padding) / columns
 
   boxes = solved.answer.map(piece => grid.bounds(piece))
-  scales = boxes.map(box => artwork.scale_to_fit(box, column_width - padding, 170))
+  scales = boxes.map(box => artwork.scale_to_fit(box, column_width - padding, key_piece_height))
   scale = scales.min_by(fit => fit) else panic("there are pieces")
   height = boxes.map(box => artwork.scaled_height(box, scale)).max() else panic("there are pieces")
   captions = List.filled_by(drawings.size, at => wording.caption(solved, at))
@@ -185,7 +197,7 @@ fn Page.add_separated_pieces(edit self, solved: Puzzle, drawings: [List<Html>]) 
     y = top + (at / columns) * row_height
     @parts.push(artwork.centered(drawing, boxes[at], scale, x, y + height / 2))
     for line, text in captions[at] {
-      @parts.push(label(text, 13, x, y + height + caption_baseline(line)))
+      @parts.push(label(text, caption_size, x, y + height + caption_baseline(line)))
     }
   }
 }
@@ -206,7 +218,7 @@ fn Page.add_mount(edit self, height: Int, color: Literal = card) -> Int {
 
 fn Page.finish(edit self, sheet_number: Str) -> Text {
   @y += 12
-  @add_line("Sheet {sheet_number}", 11)
+  @add_line("Sheet {sheet_number}", footer_size)
   height = @y + margin / 2
   @svg(height, "{page_width}", "{height}")
 }

@@ -49,11 +49,14 @@ test "a sheet that's already in two parts is rejected" {
   ) fails :falls_apart
 }
 
-test "a puzzle that needs only turning can forbid flips, and nothing else about it changes" {
+test "a puzzle that needs only turning can forbid flips, and keeps its sheet, stars and answer" {
   plain = puzzle_of("A.../AAB./ABBB")
   puzzle = plain.face_up() else panic("B is A turned left")
   expect puzzle.question == Question { ..plain.question, is_face_up: true }
-  expect puzzle.answer == plain.answer and puzzle.rival_count == plain.rival_count
+  expect puzzle.answer == plain.answer
+
+  // The key's count can fall, but this sheet has no rivals to lose.
+  expect puzzle.rival_count == plain.rival_count
 }
 
 test "a puzzle whose answer needs a flip can't forbid flips" {

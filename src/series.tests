@@ -10,7 +10,8 @@ fn seeds(first: Recipe, count: Count, recorded: [Recipe] = []) -> List<u64> {
 
 fn seeds_of(series: Series) -> List<u64> { series.entries.map(entry => entry.recipe.seed) }
 
-// A slow and obvious reading of the ticket. It returns too few recipes if the series runs out.
+// A slow and obvious reading of README.md's rules for a series. It returns too few recipes if the
+// series runs out.
 fn model_series(request: Request, count: Int, recorded: [Recipe]) -> List<Recipe> {
   var earlier = recorded.map(recipe => maker.make(recipe).answer), chosen = List<Recipe>()
   var next = request.recipe, start_of_gap = request.recipe.seed
