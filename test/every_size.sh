@@ -1,5 +1,6 @@
 #!/bin/sh
-# Runs the built program, $PROGRAM, with every number and size of pieces, up to the largest.
+# Checks that the built program, $PROGRAM, prints and draws all the stamps, in well-formed SVG, for
+# every number and size of pieces, up to the largest.
 set -eu
 
 # Counts the stamps in a picture that have one of these designs.
