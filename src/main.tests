@@ -1,121 +1,32 @@
-// These tests run the real main on a simulated machine.
+// Helpers for the tests in src/runs/, which run the real main on a simulated machine.
 import server/scenarios { CommandResult, check_concurrent, read_file, run_command, write_file }
-import ./maker { Recipe }
-import ./pages
-import ./plain_text
-import ./samples { recipe_of }
 
-fn with_tool(scene: fn()) { scenarios.run(main, autostart: false, scene) }
+pub fn with_tool(scene: fn()) { scenarios.run(main, autostart: false, scene) }
 
-test "a puzzle is printed without its answer" with scenarios {
-  expected = """
-    Tear Into Equal Shapes
-
-    Tear this sheet along its perforations into two pieces of the same shape.
-    Use all 10 stamps. Each piece must hold together by the sides of its stamps.
-    A piece may be turned or flipped over to match another.
-    There is only one way to do it.
-
-        # #
-      # #
-      # # #
-          # #
-            #
-
-    To make it again: tear --pieces 2 --size 5 --seed 2
-
-    """
-  with_tool(() => {
-    expect run_command("-p 2 -n 5 -s 2") == CommandResult { stdout: expected }
-  })
+// Returns what plain runs print for these seeds, with an empty line between them.
+pub fn plain_runs(options: Str, seeds: [Int]) -> CommandResult {
+  CommandResult {
+    stdout: seeds.map(seed => run_command("{options} -s {seed}".trim()).stdout).join("\n"),
+  }
 }
 
-test "a puzzle with stars is printed with their rule, and its answer on request" with scenarios {
-  expected = """
-    Each piece must have exactly one star, which can be anywhere in it.
-    There is only one way to do it.
-
-                #
-        # # * # # *
-      # # # * # # #
-        # # # # # #
-                  #
-
-    Each of the three pieces has 7 stamps.
-    The stars rule out 1 other way to tear the sheet into equal shapes.
-
-                A
-        B B B*B A A*
-      C C B C*B B A
-        C C C C A A
-                  A
-
-    To make it again: tear --pieces 3 --size 7 --stars --seed 1
-
-    """
-  with_tool(() => {
-    expect run_command("--stars --seed 1 --answer").stdout.ends_with(expected)
-  })
+// Returns what a plain run prints for this seed, with the two lines that --face-up changes.
+pub fn as_face_up(options: Str, seed: Int) -> Text {
+  plain_runs(options, [seed]).stdout
+    .replace(
+      "turned or flipped over to match another.",
+      "turned to match another, but not flipped over.",
+    )
+    .replace("--seed", "--face-up --seed")
 }
 
-test "the last line makes a random puzzle again" with scenarios {
-  with_tool(() => {
-    first = run_command("--stars")
-    (_, some(options)) = first.stdout.cut_text("again: tear ") else panic("no last line")
-    expect run_command(options.trim()) == first
-  })
+// Returns the lines that a run prints for these pictures of a sheet.
+pub fn saved_lines(number: Str, kinds: [Str]) -> Text {
+  kinds.map(kind => "Saved {number}-{kind}.svg\n").join("")
 }
 
-test "runs without a seed make different puzzles" with scenarios {
-  with_tool(() => {
-    var printed = Set<Text>()
-    for _ in 0..5 {
-      printed.add(run_command("").stdout.cut_text("To make it again").0)
-    }
-
-    expect printed.size > 1
-  })
-}
-
-test "a number that's out of range is refused" with scenarios {
-  (arguments, message) = each(
-    ("-p 1", "--pieces must be 2 to 4"),
-    ("-p 5", "--pieces must be 2 to 4"),
-    ("-n 3", "--size must be 4 to 16"),
-    ("-n 17", "--size must be 4 to 16"),
-    ("--count 0", "--count must be 1 to 60"),
-    ("--count 61", "--count must be 1 to 60"),
-    ("-s -1", "--seed is out of range"),
-  )
-  with_tool(() => {
-    expect run_command(arguments)
-      == CommandResult { exit_code: 2, stderr: "tear: {message} (see --help)\n" }
-  })
-}
-
-test "--out makes the folder and saves both pictures" with scenarios {
-  with_tool(() => {
-    run = run_command("-p 2 -n 5 -s 2 --out spring/issue")
-    expect run.exit_code == 0
-      and run.stdout.ends_with("Saved 2x5-2-puzzle.svg\nSaved 2x5-2-key.svg\n")
-    for (name, title) in [("puzzle", "Shapes</title>"), ("key", "The Key</title>")] {
-      svg = read_file("spring/issue/2x5-2-{name}.svg") else panic("it wasn't saved")
-      expect svg.contains(title) and svg.contains("Sheet 2x5-2")
-    }
-  })
-}
-
-test "--out saves the puzzle that's printed, and keeps the answer to the key" with scenarios {
-  solved = maker.make(recipe_of(4, 6, 3, needs_stars: true))
-  name = "4x6-stars-3"
-  with_tool(() => {
-    plain = run_command("-p 4 -n 6 --stars -s 3").stdout
-    expect plain.contains(plain_text.puzzle(solved.question))
-    expect run_command("-p 4 -n 6 --stars -s 3 --out spring").stdout
-      == "{plain}Saved {name}-puzzle.svg\nSaved {name}-key.svg\n"
-    expect read_file("spring/{name}-puzzle.svg") == pages.puzzle(solved.question, name)
-    expect read_file("spring/{name}-key.svg") == pages.key(solved, name)
-  })
+pub fn warning_about(numbers: Str) -> Text {
+  "tear: the record may now list {numbers}; delete any that you won't publish\n"
 }
 
 test "a picture that can't be saved is reported" with scenarios {
@@ -125,13 +36,6 @@ test "a picture that can't be saved is reported" with scenarios {
     expect run.exit_code == 1 and run.stdout == run_command("-s 1").stdout
     expect run.stderr.starts_with("tear: \"taken\": ")
   })
-}
-
-// Returns what plain runs print for these seeds, with an empty line between them.
-fn plain_runs(options: Str, seeds: [Int]) -> CommandResult {
-  CommandResult {
-    stdout: seeds.map(seed => run_command("{options} -s {seed}".trim()).stdout).join("\n"),
-  }
 }
 
 test "a series passes over a repeated sheet, a repeated piece and a near rectangle" with scenarios {
@@ -157,7 +61,7 @@ test "a picture that can't be saved doesn't stop the rest of a series" with scen
     write_file("spring/3x7-43-key.svg/taken", "")
     run = run_command("-s 43 --count 2 --out spring")
     expect run.exit_code == 1 and run.stderr == "tear: \"spring/3x7-43-key.svg\": it's a folder\n"
-    expect run.stdout.contains("--seed 43\nSaved 3x7-43-puzzle.svg\n\nTear Into")
+    expect run.stdout.contains("--seed 43\n{saved_lines("3x7-43", ["puzzle"])}\nTear Into")
     expect read_file("spring/3x7-45-key.svg") is not none
 
     write_file("taken", "")
@@ -222,10 +126,6 @@ test "a series is still printed and recorded if its pictures can't be saved" wit
     expect run.exit_code == 1 and run.stdout == plain_runs("", [43, 45]).stdout
     expect read_file("printed.txt") == "3x7-43\n3x7-45\n"
   })
-}
-
-fn warning_about(numbers: Str) -> Text {
-  "tear: the record may now list {numbers}; delete any that you won't publish\n"
 }
 
 test "a run whose pictures can't be saved names the numbers that it recorded" with scenarios {
@@ -337,154 +237,6 @@ test "a record that can't be written fails the run" with scenarios {
     scenarios.set_disk_fault(:full)
     run = run_command("-s 1 --record printed.txt")
     expect run.exit_code == 1 and run.stdout == "" and read_file("printed.txt") == "2x6-2"
-  })
-}
-
-test "a series saves columns, each with the answer to the puzzle before it" with scenarios {
-  with_tool(() => {
-    write_file("printed.txt", "3x7-5 January\n2x6-2\n3x7-28\n3x7-29\n# Spring\n")
-    run = run_command("--pieces 3 --size 4 --seed 6 --count 2 --record printed.txt --out spring")
-
-    var last = recipe_of(3, 7, 29)
-    var printed = List<Text>()
-    for seed in [u64(7), 9] {
-      saved = ["puzzle", "key", "column"].map(kind => "Saved 3x4-{seed}-{kind}.svg\n")
-      printed.push(run_command("-n 4 -s {seed} --out plain").stdout + saved[2])
-      expect printed.last()?.ends_with(saved.join("")) == true
-      expect read_file("plain/3x4-{seed}-column.svg") is none
-      for name in ["3x4-{seed}-puzzle.svg", "3x4-{seed}-key.svg"] {
-        expect read_file("spring/{name}") == read_file("plain/{name}")
-      }
-
-      recipe = Recipe { ..last, piece_size: 4, seed }
-      last_time = pages.LastTime { solved: maker.make(last), sheet_number: last.sheet_number() }
-      expect read_file("spring/3x4-{seed}-column.svg")
-        == pages.column(maker.make(recipe).question, "3x4-{seed}", last_time)
-      last = recipe
-    }
-
-    expect run == CommandResult { stdout: printed.join("\n") }
-  })
-}
-
-test "the first column of all has no answer" with scenarios {
-  option = each("--count 1", "--record new.txt")
-  with_tool(() => {
-    expect run_command("-s 1 {option} --out spring").exit_code == 0
-    expect read_file("spring/3x7-1-column.svg")?.contains("Last time") == false
-  })
-}
-
-// Returns what a plain run prints for this seed, with the two lines that --face-up changes.
-fn as_face_up(options: Str, seed: Int) -> Text {
-  plain_runs(options, [seed]).stdout
-    .replace(
-      "turned or flipped over to match another.",
-      "turned to match another, but not flipped over.",
-    )
-    .replace("--seed", "--face-up --seed")
-}
-
-test "--face-up prints the first puzzle that needs no flip, and says so" with scenarios {
-  expected = """
-    Tear Into Equal Shapes
-
-    Tear this sheet along its perforations into three pieces of the same shape.
-    Use all 21 stamps. Each piece must hold together by the sides of its stamps.
-    A piece may be turned to match another, but not flipped over.
-    There is only one way to do it.
-
-      # # #
-      # # # # # #
-        # # # # #
-        # # # #
-        # # #
-
-    Each of the three pieces has 7 stamps.
-
-      A A A
-      A A A B B B
-        A C B B B
-        C C C B
-        C C C
-
-    To make it again: tear --pieces 3 --size 7 --face-up --seed 10
-
-    """
-  with_tool(() => {
-    expect run_command("--face-up --seed 6 --answer") == CommandResult { stdout: expected }
-  })
-}
-
-test "--face-up keeps a seed's puzzle, and its last line makes that again" with scenarios {
-  (options, given, used) = each(
-    ("--answer", 1, 1),
-    ("--pieces 4 --size 6 --stars --answer", 17, 17),
-    ("--pieces 4 --size 4 --answer", 37, 37),  // A series would pass over this near rectangle.
-    ("--answer", 17, 19),  // The stars of seed 17 rule out only a division that needs a flip.
-  )
-  with_tool(() => {
-    run = run_command("{options} --face-up --seed {given}")
-    expect run == CommandResult { stdout: as_face_up(options, used) }
-    (_, some(again)) = run.stdout.cut_text("again: tear ") else panic("no last line")
-    expect run_command("--answer {again.trim()}") == run
-  })
-}
-
-test "--face-up saves two pictures under the seed that was used, and no column" with scenarios {
-  with_tool(() => {
-    saved = "Saved 3x7-4-puzzle.svg\nSaved 3x7-4-key.svg\n"
-    expect run_command("--face-up --seed 2 --answer --out spring")
-      == CommandResult { stdout: as_face_up("--answer", 4) + saved }
-    expect read_file("spring/3x7-4-puzzle.svg")?.contains("but not flipped over") == true
-    expect read_file("spring/3x7-4-column.svg") is none
-
-    expect run_command("--seed 4 --out plain").exit_code == 0
-    expect read_file("spring/3x7-4-key.svg") == read_file("plain/3x7-4-key.svg")
-  })
-}
-
-test "a face-up key doesn't count the ways that need a flip" with scenarios {
-  (options, number, ways) = each(
-    ("--face-up --seed 15", "4x6-stars-15", "1 other way"),
-    ("--seed 15", "4x6-stars-15", "3 other ways"),
-    ("--face-up --seed 59 --count 2", "4x6-stars-59", "2 other ways"),
-    ("--face-up --seed 59 --count 2", "4x6-stars-61", "4 other ways"),
-  )
-  sentence = "The stars rule out {ways} to tear the sheet into equal shapes."
-  with_tool(() => {
-    run = run_command("--pieces 4 --size 6 --stars {options} --answer --out spring")
-    expect run.exit_code == 0 and run.stdout.contains(sentence)
-    expect read_file("spring/{number}-key.svg")?.contains(sentence) == true
-  })
-}
-
-test "a record can mix puzzles that are face up with others" with scenarios {
-  before = "3x7-5 January\n3x7-2 February\n"
-  with_tool(() => {
-    write_file("printed.txt", before)
-    printed = [25, 26, 29].map(seed => {
-      saved = ["puzzle", "key", "column"].map(kind => "Saved 3x7-{seed}-{kind}.svg\n")
-      as_face_up("", seed) + saved.join("")
-    })
-
-    expect run_command("--face-up --seed 25 --count 3 --record printed.txt --out year")
-      == CommandResult { stdout: printed.join("\n") }
-    expect run_command("--seed 29 --record printed.txt") == plain_runs("", [30])
-    expect read_file("printed.txt") == "{before}3x7-25\n3x7-26\n3x7-29\n3x7-30\n"
-
-    // February's answer has a flipped piece.
-    february = recipe_of(3, 7, 2)
-    march = maker.make(Recipe { ..february, seed: 25 }).face_up() else panic("it needs a flip")
-    last_time = pages.LastTime { solved: maker.make(february), sheet_number: "3x7-2" }
-    expect read_file("year/3x7-25-column.svg") == pages.column(march.question, "3x7-25", last_time)
-  })
-}
-
-test "a series is face up without a record too" with scenarios {
-  with_tool(() => {
-    expect run_command("--face-up --seed 2 --count 2").stdout
-      == [4, 5].map(seed => as_face_up("", seed)).join("\n")
   })
 }
 
