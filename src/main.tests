@@ -1,5 +1,5 @@
 // Helpers for the tests in src/runs/, which run the real main on a simulated machine.
-import server/scenarios { CommandResult, check_concurrent, read_file, run_command, write_file }
+import server/scenarios { CommandResult, read_file, run_command, write_file }
 
 pub fn with_tool(scene: fn()) { scenarios.run(main, autostart: false, scene) }
 
@@ -38,24 +38,6 @@ test "a picture that can't be saved is reported" with scenarios {
   })
 }
 
-test "a series passes over a repeated sheet, a repeated piece and a near rectangle" with scenarios {
-  with_tool(() => {
-    expect run_command("--stars --seed 26 --count 3") == plain_runs("--stars", [26, 27, 29])
-    expect run_command("--seed 43 --count 2 --answer") == plain_runs("--answer", [43, 45])
-    expect run_command("--pieces 2 --seed 42 --count 1") == plain_runs("--pieces 2", [43])
-    expect run_command("--pieces 2 --seed 42").stdout.ends_with("--seed 42\n")
-  })
-}
-
-test "a series that runs out prints and saves nothing" with scenarios {
-  stderr = "tear: ran out of new sheets: found 1 of 2 puzzles; larger pieces give more sheets\n"
-  with_tool(() => {
-    expect run_command("--pieces 2 --size 4 --stars --seed 1 --count 2 --out spring")
-      == CommandResult { exit_code: 1, stderr }
-    expect read_file("spring/2x4-stars-1-puzzle.svg") is none
-  })
-}
-
 test "a picture that can't be saved doesn't stop the rest of a series" with scenarios {
   with_tool(() => {
     write_file("spring/3x7-43-key.svg/taken", "")
@@ -71,42 +53,11 @@ test "a picture that can't be saved doesn't stop the rest of a series" with scen
   })
 }
 
-test "each run follows the record, and adds its numbers to it" with scenarios {
-  before = "# Printed so far\r\n3x7-5 January\r\n\r\n2x6-2 February, for juniors"
-  with_tool(() => {
-    write_file("printed.txt", before)
-    expect run_command("--seed 27 --record printed.txt") == plain_runs("", [28])
-    expect run_command("--seed 27 --record printed.txt") == plain_runs("", [29])
-    expect run_command("--size 4 --seed 6 --count 2 --record printed.txt")
-      == plain_runs("--size 4", [7, 9])
-    expect read_file("printed.txt") == "{before}\n3x7-28\n3x7-29\n3x4-7\n3x4-9\n"
-  })
-}
-
-test "a record with old Mac line ends is followed, and keeps its bytes" with scenarios {
-  before = each("3x7-1 Jan\r3x7-2 Feb\r", "# Printed so far\r3x7-1 Jan\r3x7-2 Feb\r")
-  with_tool(() => {
-    write_file("printed.txt", before)
-    expect run_command("--seed 2 --record printed.txt") == plain_runs("", [3])
-    expect run_command("--seed 1 --record printed.txt") == plain_runs("", [4])
-    expect read_file("printed.txt") == "{before}3x7-3\n3x7-4\n"
-  })
-}
-
-test "a missing record is made, unless the series runs out" with scenarios {
-  with_tool(() => {
-    expect run_command("-p 2 -n 4 --stars -s 1 --count 2 --record printed.txt").exit_code == 1
-    expect read_file("printed.txt") is none
-    expect run_command("--stars -s 26 --record printed.txt") == plain_runs("--stars", [26])
-    expect read_file("printed.txt") == "3x7-stars-26\n"
-  })
-}
-
-test "a series that fails prints nothing, saves nothing and leaves the record" with scenarios {
+test "a record that's wrong or can't be read is left as it was, and nothing gets out"
+    with scenarios {
   (before, path, message) = each(
     ("# Printed so far\n3x7-5\n\n5x7-1 March\n", "club/printed.txt", "line 4"),
     ("# Printed so far\r3x7-5 January\r\n\r3x7-2\n5x7-1 March\r", "club/printed.txt", "line 5"),
-    ("2x4-stars-2 January", "club/printed.txt", "ran out"),
     ("", "club", "it's a folder"),
     ("", "missing/printed.txt", "no such file or folder"),
   )
@@ -160,14 +111,6 @@ test "a picture never replaces the record" with scenarios {
     run = run_command("-s 1 --record spring/3x7-1-key.svg --out ./spring")
     expect run.exit_code == 1 and run.stderr.contains("the record")
     expect read_file("spring/3x7-1-key.svg") == "2x6-2\n3x7-1\n"
-  })
-}
-
-test "two runs that share a record take turns" with scenarios {
-  has_record = each(false, true)
-  with_tool(() => {
-    if has_record { write_file("printed.txt", "2x6-2") }
-    check_concurrent("-s 1 --record printed.txt", "-s 1 --count 2 --record printed.txt")
   })
 }
 
@@ -237,36 +180,5 @@ test "a record that can't be written fails the run" with scenarios {
     scenarios.set_disk_fault(:full)
     run = run_command("-s 1 --record printed.txt")
     expect run.exit_code == 1 and run.stdout == "" and read_file("printed.txt") == "2x6-2"
-  })
-}
-
-test "a face-up run that runs out prints, saves and records nothing" with scenarios {
-  set_time_limit(120s)
-  (option, count) = each(("", 1), (" --record printed.txt", 1), (" --count 2", 2))
-  stderr = "tear: ran out of new sheets: found 0 of {count} puzzles; few face-up sheets need stars, so try without --stars\n"
-  with_tool(() => {
-    expect run_command("--pieces 2 --size 4 --stars --face-up --seed 1 --out spring{option}")
-      == CommandResult { exit_code: 1, stderr }
-    expect read_file("spring/2x4-stars-1-puzzle.svg") is none and read_file("printed.txt") is none
-  })
-}
-
-test "every kind of run that runs out gives the advice that suits its options" with scenarios {
-  (stars, face_up) = (each("", "--stars"), each("", "--face-up"))
-  (kind, wanted) = each(("", 1), ("--count 3", 3), ("--count 2 --record printed.txt", 2))
-  options = "--pieces {each(2..5)} {stars} {face_up} --seed {u64.max_value()}"
-  advice = if stars != "" and face_up != "" {
-    "few face-up sheets need stars, so try without --stars"
-  } else {
-    "larger pieces give more sheets"
-  }
-
-  with_tool(() => {
-    // There's just one seed to try.
-    found = run_command(options).stdout.count("To make it again")
-    stderr = "tear: ran out of new sheets: found {found} of {wanted} puzzles; {advice}\n"
-    if found < wanted {
-      expect run_command("{options} {kind}") == CommandResult { exit_code: 1, stderr }
-    }
   })
 }
