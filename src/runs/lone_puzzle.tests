@@ -78,6 +78,7 @@ test "a number that's out of range is refused" with scenarios {
     ("-p 5", "--pieces must be 2 to 4"),
     ("-n 3", "--size must be 4 to 16"),
     ("-n 17", "--size must be 4 to 16"),
+    ("--size 17", "--size must be 4 to 16"),
     ("--count 0", "--count must be 1 to 60"),
     ("--count 61", "--count must be 1 to 60"),
     ("-s -1", "--seed is out of range"),

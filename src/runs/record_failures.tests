@@ -7,6 +7,7 @@ test "a record that's wrong or can't be read is left as it was, and nothing gets
   (before, path, message) = each(
     ("# Printed so far\n3x7-5\n\n5x7-1 March\n", "club/printed.txt", "line 4"),
     ("# Printed so far\r3x7-5 January\r\n\r3x7-2\n5x7-1 March\r", "club/printed.txt", "line 5"),
+    ("3x7-5 January\n3x7-01 February\n", "club/printed.txt", "line 2"),
     ("", "club", "it's a folder"),
     ("", "missing/printed.txt", "no such file or folder"),
   )

@@ -41,6 +41,12 @@ test "a series that runs out leaves its record as it was" with scenarios {
   })
 }
 
+test "a series runs out when there are no more seeds" with scenarios {
+  with_tool(() => {
+    expect run_command("--seed {u64.max_value()} --count 2") == ran_out(1, 2, try_larger)
+  })
+}
+
 test "every kind of run that runs out gives the advice that suits its options" with scenarios {
   (stars, face_up) = (each("", "--stars"), each("", "--face-up"))
   (kind, wanted) = each(("", 1), ("--count 3", 3), ("--count 2 --record printed.txt", 2))

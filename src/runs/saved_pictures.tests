@@ -17,6 +17,34 @@ test "--out makes the folder and saves both pictures" with scenarios {
   })
 }
 
+test "the saved pictures are listed last, after any answer" with scenarios {
+  expected = """
+    Tear Into Equal Shapes
+
+    Tear this sheet along its perforations into two pieces of the same shape.
+    Use all 14 stamps. Each piece must hold together by the sides of its stamps.
+    A piece may be turned or flipped over to match another.
+    There is only one way to do it.
+
+      # # # # #
+      # # # # #
+      #   # # #
+
+    Each of the two pieces has 7 stamps.
+
+      A A A B B
+      A A A B B
+      A   B B B
+
+    To make it again: tear --pieces 2 --size 7 --seed 42
+
+    """
+  with_tool(() => {
+    expect run_command("--pieces 2 --seed 42 --answer --out spring/issue")
+      == CommandResult { stdout: expected + saved_lines("2x7-42", ["puzzle", "key"]) }
+  })
+}
+
 test "--out saves the puzzle that's printed, and keeps the answer to the key" with scenarios {
   solved = maker.make(recipe_of(4, 6, 3, needs_stars: true))
   name = "4x6-stars-3"

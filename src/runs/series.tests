@@ -33,6 +33,13 @@ test "a record with old Mac line ends is followed, and keeps its bytes" with sce
   })
 }
 
+test "a record with a byte-order mark and a line of spaces is followed" with scenarios {
+  with_tool(() => {
+    write_file("printed.txt", "\u{feff}3x7-1 January\n \t\n3x7-2\n")
+    expect run_command("--seed 1 --record printed.txt") == plain_runs("", [3])
+  })
+}
+
 test "a missing record is made" with scenarios {
   with_tool(() => {
     expect run_command("--stars -s 26 --record printed.txt") == plain_runs("--stars", [26])

@@ -52,10 +52,13 @@ test "a picture that can't be saved doesn't stop the rest of a series" with scen
 }
 
 test "a picture never replaces the record" with scenarios {
+  out = each("spring", "./spring")
   with_tool(() => {
     write_file("spring/3x7-1-key.svg", "2x6-2\n")
-    run = run_command("-s 1 --record spring/3x7-1-key.svg --out ./spring")
-    expect run.exit_code == 1 and run.stderr.contains("the record")
+    run = run_command("-s 1 --record spring/3x7-1-key.svg --out {out}")
+    expect run.exit_code == 1 and run.stderr.contains("(the record)")
+    expect run.stdout == plain_runs("", [1]).stdout + saved_lines("3x7-1", ["puzzle"])
+    expect run.stderr.ends_with(warning_about("3x7-1"))
     expect read_file("spring/3x7-1-key.svg") == "2x6-2\n3x7-1\n"
   })
 }
