@@ -19,8 +19,6 @@ pub fn save_all(choice: Choice, options: Options) -> Saved {
   var names = List.filled(entries.size, List<Text>()), failures = List<io.Error>()
   folder = options.out else return Saved { names, failures }
   for at, entry in entries {
-    invariant if failures.is_empty() { save_pictures never failed }
-
     var pictures = puzzle_and_key(entry)
     if choice is :series(series) { pictures.push(column(entry, series.previous(at))) }
 

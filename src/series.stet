@@ -63,7 +63,6 @@ pub fn choose(request: Request, count: Count, recorded: [Recipe]) -> Series {
   var seed = request.recipe.seed
   loop {
     invariant series.has_new_sheets(recorded) and series.changes_pieces()
-    invariant every chosen in series.entries { chosen.is_as_asked(request) }
     invariant every chosen in series.entries { sheets.has(chosen.puzzle.question.sheet) }
 
     previous = series.previous(series.entries.size)

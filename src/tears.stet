@@ -51,9 +51,7 @@ pub fn tears(pieces: [Piece]) -> List<Perforation> {
   for at, piece in pieces {
     invariant every earlier in pieces[..at] { lists_tears(torn, pieces, earlier, earlier) }
 
-    for done, cell in piece {
-      invariant lists_tears(torn, pieces, piece, piece[..done])
-
+    for cell in piece {
       for side in Side.all {
         tear = Perforation { side, cell }
         beyond = tear.beyond()

@@ -102,6 +102,8 @@ proof fn cell_is_kept_or_mirrored(from: [Cell], to: [Cell], line: Baseline, i: I
 
   (a, b, c) = (from[line.origin], from[line.ahead], from[i])
   (p, q, r) = (to[line.origin], to[line.ahead], to[i])
+
+  // The move keeps every distance, and these are the two that matter.
   prove squared_distance(c, a) == squared_distance(r, p)
     and squared_distance(c, b) == squared_distance(r, q)
   distance_from_any_side(a, b, c, a)
@@ -178,6 +180,8 @@ pub proof fn rigid_move_is_a_pose(from: [Cell], to: [Cell], anchor: Int, origin:
   claim any pose: Pose { takes_all(pose, from, to, anchor) }
 
   line = Baseline { origin, ahead }
+
+  // Being neighbors is a matter of distance, which the move keeps.
   neighbors_are_one_apart(from[origin], from[ahead])
 
   // So the two are still neighbors after the move.
