@@ -97,7 +97,10 @@ pub fn to_corner(shape: [Cell], pose: Pose) -> Motion {
 
 // Whether one shape, in this pose, can be slid exactly onto the other. Every comparison of shapes
 // comes down to this one, and differs only in which poses it tries.
-pub fn slides_onto(pose: Pose, from: [Cell], to: [Cell]) -> Bool {
+//
+// A series compares each sheet with hundreds of others, and is measurably slower unless this and
+// `line_up` are inline.
+pub inline fn slides_onto(pose: Pose, from: [Cell], to: [Cell]) -> Bool {
   require not from.is_empty(), not to.is_empty()
   claim if result { rules.same_shape(from, to) }
   claim if result and pose.is_face_up { rules.same_without_flipping(from, to) }
@@ -149,7 +152,7 @@ pub fn turns_onto(from: [Cell], to: [Cell]) -> Bool {
 
 // Returns the only motion with this pose that could lay one shape on the other, which is the one
 // that brings their first cells together.
-fn line_up(pose: Pose, from: [Cell], to: [Cell]) -> Motion {
+inline fn line_up(pose: Pose, from: [Cell], to: [Cell]) -> Motion {
   Motion.between(first_cell(from, pose), first_cell(to, :upright), pose)
 }
 
